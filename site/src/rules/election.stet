@@ -1,0 +1,97 @@
+// One swarm's election: its scouts, the hollows on offer, its honey and the outcome. It's all in
+// whole numbers, and knows nothing of where a bee is or how long anything takes.
+import ./hollow { Hollow, Site }
+import ./scout { Move, Scout }
+
+pub const scout_count = 100
+pub const full_honey = 1800
+
+pub type ScoutId = Int where 0 <= it < scout_count
+pub type Quorum = Int where 2 <= it <= 40
+pub type Grams = Int where 0 <= it <= full_honey
+
+pub type Outcome = open | chosen(Site) | starved
+
+// Once it has an outcome an Election never changes, so it's a record of the deciding moment.
+pub type Election {
+  pub readonly scouts: List<Scout>,
+  pub readonly hollows: Map<Site, Hollow>,
+  pub readonly quorum: Quorum,
+  pub readonly honey: Grams = full_honey,
+  pub readonly outcome: Outcome = :open,
+} where scouts.size == scout_count
+  // A home is chosen when a quorum is inside it together, and neither sooner nor later.
+  claim if @outcome is :chosen(site) {
+    @hollows.has(site) and @scouts.count(scout => scout.task == :inspecting(site)) >= @quorum
+  }
+  claim if @outcome == :open {
+    every site: Site { count_inside(@scouts, site) < @quorum }
+  }
+  claim (@outcome == :starved) == (@honey == 0)
+  // Nobody knows, backs or visits a hollow that isn't there.
+  claim every scout in @scouts {
+    every site: Site { @hollows.has(site) or not scout.is_involved_with(site) }
+  }
+
+pub fn Election.new(take hollows: Map<Site, Hollow>, quorum: Quorum) -> Election {
+  Election { scouts: List.filled(scout_count, Scout()), hollows, quorum }
+}
+
+fn count_inside(scouts: [Scout], site: Site) -> Int {
+  scouts.count(scout => scout.task == :inspecting(site))
+}
+
+// Has one scout make a move. If that completes a quorum, the election is over.
+pub fn Election.act(edit self, id: ScoutId, move: Move) {
+  claim if old @outcome != :open { identical(self, old self) }
+  claim every other in 0..scout_count {
+    other == id or identical(@scouts[other], (old @scouts)[other])
+  }
+
+  if @outcome != :open { return }
+  if move is :watch(site) | :visit(site) and not @hollows.has(site) { return }
+  @scouts[id].act(move)
+  if @scouts[id].task is :inspecting(site) and count_inside(@scouts, site) >= @quorum {
+    @outcome = :chosen(site)
+  }
+}
+
+// A lower quorum may already be met at several hollows. The fullest wins, or else the nearest.
+pub fn Election.set_quorum(edit self, quorum: Quorum) {
+  claim if old @outcome == :open { @quorum == quorum } else { identical(self, old self) }
+
+  if @outcome != :open { return }
+  @quorum = quorum
+  if Site.all.max_by(site => count_inside(@scouts, site)) is some(fullest)
+      and count_inside(@scouts, fullest) >= quorum {
+    @outcome = :chosen(fullest)
+  }
+}
+
+pub fn Election.eat(edit self, grams: Grams) {
+  claim if old @outcome == :open {
+    @honey == max(old @honey - grams, 0)
+  } else {
+    identical(self, old self)
+  }
+
+  if @outcome != :open { return }
+  @honey = max(@honey - grams, 0)
+  if @honey == 0 { @outcome = :starved }
+}
+
+// Makes a hollow or reshapes one. No scout knows of the change until she next goes inside.
+pub fn Election.carve(edit self, site: Site, hollow: Hollow) {
+  claim if @outcome == :open { @hollows.get(site) == hollow } else { identical(self, old self) }
+  claim identical(@scouts, old @scouts)
+
+  if @outcome == :open { @hollows[site] = hollow }
+}
+
+pub fn Election.fill_in(edit self, site: Site) {
+  claim if @outcome == :open { not @hollows.has(site) } else { identical(self, old self) }
+
+  if @outcome != :open { return }
+  for edit scout in @scouts { scout.forget(site) }
+  _ = @hollows.swap_remove(site)
+}
