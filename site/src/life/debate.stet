@@ -1,0 +1,214 @@
+// The election, played out in space and time. This decides when each scout tries a move, from what
+// she can sense around her, and the Election decides what comes of it.
+import random { Rng }
+import shading { Vec2, direction }
+import ../rules/election { Election, ScoutId, full_honey, scout_count }
+import ../rules/hollow { Hollow, Percent, Site }
+import ../rules/scout { Move, Scout, Task }
+import ./body { Body, run_seconds }
+import ./stage
+
+pub const steps_per_second = 60
+pub const step_seconds: F32 = 1 / F32(steps_per_second)
+pub const signal_seconds: F32 = 1.6
+
+const steps_per_gram = 6
+
+// How far a dance carries across the cluster, and how near a searcher must come to notice a door.
+pub const earshot: F32 = 10
+const eyesight: F32 = 11
+
+const search_chance = 0.035
+const give_up_chance = 0.4
+
+// The liveliest dance has this chance of a recruit at each run, and a tepid one has far less.
+const best_recruit_chance = 0.25
+
+// Two scouts may rate the same hollow this many points above and below its quality.
+const whim = 8
+
+// Scouts grow less choosy as the honey goes, and by the end they add this much to every rating.
+const desperation = 25
+
+// What can be seen spreading from a waggle run for a site, or from a butt.
+pub type Message = dance(Site) | stop
+pub data Signal { message: Message, at: Vec2, age: F32 = 0 }
+
+pub type Debate {
+  pub election: Election,
+  pub allows_butting: Bool = true,
+  pub readonly bodies: List<Body>,
+  pub readonly signals: List<Signal> = [],
+  pub readonly steps: Int = 0,
+  rng: Rng,
+} where bodies.size == scout_count
+
+pub fn Debate.new(take election: Election, seed: Int) -> Debate {
+  var rng = random.new(seed), bodies = List<Body>()
+  while bodies.size < scout_count {
+    seat = stage.place_on_cluster(edit rng)
+    quirk = F32(rng.float()) * 100
+    if not is_good_seat(seat) { continue }
+    bodies.push(Body { at: seat, facing: direction(quirk), seat, goal: seat, quirk })
+  }
+
+  Debate { election, bodies, rng }
+}
+
+fn is_good_seat(at: Vec2) -> Bool {
+  stage.depth_in_cluster(at) > 0.12 and at.y > stage.cluster_top.y + 2
+}
+
+pub fn Debate.step(edit self) {
+  for edit signal in @signals { signal.age += step_seconds }
+  @signals.retain(signal => signal.age < signal_seconds)
+  if @election.outcome != :open { return }
+
+  @steps += 1
+  for id in 0..scout_count { @step_scout(id) }
+  if @steps % steps_per_gram == 0 { @election.eat(1) }
+}
+
+fn Debate.step_scout(edit self, id: ScoutId) {
+  @bodies[id].wait -= step_seconds
+  match @task(id) {
+    :resting => if @election.scouts[id].backs is some(site) { @heckle(id, site) } else { @idle(id) }
+    :searching => @search(id)
+    :watching(site) => @watch(id, site)
+    :flying_to(_) => if @fly(id) { @act(id, :enter) }
+    :inspecting(site) => @inspect(id, site)
+    :flying_home => {
+      @bodies[id].goal = @bodies[id].seat
+      if @fly(id) { @act(id, :land) }
+    }
+    :dancing(site) => @dance(id, site)
+  }
+}
+
+// Tries a move, and gives her a goal and a time for the task that it leaves her with.
+fn Debate.act(edit self, id: ScoutId, move: Move) {
+  @election.act(id, move)
+  (goal, wait) = @plan(@task(id), @bodies[id].seat)
+  (@bodies[id].goal, @bodies[id].wait) = (goal, wait)
+}
+
+fn Debate.plan(edit self, task: Task, seat: Vec2) -> (Vec2, F32) {
+  match task {
+    :searching => (stage.place_in_wood(edit @rng), 0)
+    :flying_to(site) => (stage.door(site), 0)
+    :inspecting(site) => (stage.trunk(site).heart, 6 + F32(@rng.float()) * 3)
+    :dancing(_) => (seat, run_seconds)
+    :resting | :watching(_) | :flying_home => (seat, 1.8)
+  }
+}
+
+// ## On the cluster
+
+fn Debate.idle(edit self, id: ScoutId) {
+  edit body = @bodies[id]
+  body.walk(1.6, step_seconds)
+  if body.wait > 0 { return }
+
+  nearby = body.seat + stage.place_in_circle(edit @rng) * 4
+  if is_good_seat(nearby) { body.seat = nearby }
+  (body.goal, body.wait) = (body.seat, 2 + F32(@rng.float()) * 3)
+  if @rng.chance(search_chance) { @act(id, :search) }
+}
+
+fn Debate.watch(edit self, id: ScoutId, site: Site) {
+  edit body = @bodies[id]
+  body.walk(if (body.goal - body.at).length() > 3 { 5 } else { 0 }, step_seconds)
+  if body.wait <= 0 { @act(id, :visit(site)) }
+}
+
+fn Debate.dance(edit self, id: ScoutId, site: Site) {
+  @bodies[id].dance(stage.door(site), @election.scouts[id].runs_left % 2 == 0)
+  if @bodies[id].wait > 0 { return }
+
+  seat = @bodies[id].seat
+  @signals.push(Signal { message: :dance(site), at: seat })
+  recruit_chance = (F64(@election.scouts[id].zeal) / 100).powi(2) * best_recruit_chance
+  if @rng.chance(recruit_chance) and @nearest(seat, is_idle) is some(recruit) {
+    @act(recruit, :watch(site))
+    @bodies[recruit].goal = seat
+  }
+
+  @act(id, :waggle)
+}
+
+fn is_idle(scout: Scout) -> Bool { scout.task == :resting and scout.backs is none }
+
+// Before she returns to her own hollow, a backer charges at a rival who is dancing nearby.
+fn Debate.heckle(edit self, id: ScoutId, site: Site) {
+  if @bodies[id].wait <= 0 { return @act(id, :visit(site)) }
+  if not @allows_butting { return }
+  rival =
+    @nearest(@bodies[id].at, scout => scout.task is :dancing(other) and other != site) else return
+
+  target = @bodies[rival].at
+  @bodies[id].goal = target
+  @bodies[id].walk(4, step_seconds)
+  if (target - @bodies[id].at).length() < 1.8 {
+    @signals.push(Signal { message: :stop, at: target })
+    @act(rival, :get_butted)
+    @act(id, :visit(site))
+
+    // The rival is too shaken to butt back.
+    @bodies[rival].wait = 0
+  }
+}
+
+// The nearest scout within earshot who passes a test.
+fn Debate.nearest(self, at: Vec2, is_wanted: fn(Scout) -> Bool) -> ScoutId? {
+  var found: ScoutId? = none, least = earshot
+  for id in 0..scout_count {
+    distance = (@bodies[id].at - at).length()
+    if distance < least and is_wanted(@election.scouts[id]) { (found, least) = (id, distance) }
+  }
+
+  found
+}
+
+// ## In the wood
+
+// Returns whether she has arrived.
+fn Debate.fly(edit self, id: ScoutId) -> Bool {
+  @bodies[id].fly(F32(@steps) * step_seconds, step_seconds)
+  @bodies[id].has_arrived()
+}
+
+fn Debate.search(edit self, id: ScoutId) {
+  if not @fly(id) { return }
+  in_sight =
+    @election.hollows.keys().filter(site => (stage.door(site) - @bodies[id].at).length() < eyesight)
+  if @rng.choice(in_sight) is some(site) {
+    @act(id, :visit(site))
+  } else if @rng.chance(give_up_chance) {
+    @act(id, :turn_back)
+  } else {
+    @bodies[id].goal = stage.place_in_wood(edit @rng)
+  }
+}
+
+// She paces about to measure the hollow, and makes up her mind when she's back at its door.
+fn Debate.inspect(edit self, id: ScoutId, site: Site) {
+  hollow = @election.hollows.get(site) else panic("a scout is inside a solid tree")
+  edit body = @bodies[id]
+  if body.wait <= 0 { body.goal = stage.door(site) }
+  body.walk(if body.wait <= 0 { 10 } else { 5 }, step_seconds)
+  if not body.has_arrived() { return }
+
+  if body.wait > 0 {
+    body.goal = stage.cavity(site, hollow).place_inside(edit @rng)
+  } else {
+    appeal = @rate(hollow)
+    @act(id, :judge(appeal))
+  }
+}
+
+fn Debate.rate(edit self, hollow: Hollow) -> Percent {
+  hunger = desperation * (full_honey - @election.honey) / full_honey
+  (hollow.quality() + hunger + @rng.between(-whim, whim)).clamp(0, 100)
+}
+
+fn Debate.task(self, id: ScoutId) -> Task { @election.scouts[id].task }

@@ -1,0 +1,69 @@
+import ../rules/election { Outcome, Quorum }
+
+const excellent = Hollow { liters: 40, exposure: 10 }
+const fair = Hollow { liters: 40, exposure: 55 }
+const hopeless = Hollow { liters: 10, exposure: 50 }
+
+fn debate_over(offers: [(Site, Hollow)], seed: Int, quorum: Quorum = 20) -> Debate {
+  Debate(Election(Map.of(offers, offer => offer), quorum), seed)
+}
+
+fn finished(take debate: Debate) -> Debate {
+  while debate.election.outcome == :open { debate.step() }
+  debate
+}
+
+// How many of twenty swarms end this way.
+fn count_endings(offers: [(Site, Hollow)], ending: Outcome, quorum: Quorum = 20) -> Int {
+  List
+    .filled_by(20, seed => finished(debate_over(offers, seed, quorum: quorum)))
+    .count(debate => debate.election.outcome == ending)
+}
+
+test "a patient swarm finds the best hollow though it's the farthest, and a hasty one guesses" {
+  offers = [(Site.oak, fair), (Site.pine, fair), (Site.willow, excellent)]
+  expect count_endings(offers, :chosen(:willow)) >= 16
+  expect count_endings(offers, :chosen(:willow), quorum: 3) <= 10
+}
+
+test "a swarm settles for a fair hollow, but not for a hopeless one" {
+  expect count_endings([(:pine, fair)], :chosen(:pine)) == 20
+  expect finished(debate_over([(:pine, hopeless)], 1)).election.outcome == :starved
+}
+
+test "with nowhere to go, the honey lasts three minutes" {
+  debate = finished(debate_over([], 1))
+  expect debate.election.outcome == :starved and debate.steps == 180 * 60
+}
+
+test "butting settles a tie sooner" {
+  var steps_with = 0, steps_without = 0
+  for seed in 0..20 {
+    var debate = debate_over([(:birch, excellent), (:cherry, excellent)], seed, quorum: 34)
+    steps_with += finished(debate).steps
+    debate.allows_butting = false
+    steps_without += finished(debate).steps
+  }
+
+  expect steps_with < steps_without
+}
+
+// This watches where the bodies go, and takes nothing from the scouts' own memories.
+test "every dancer has been seen in her hollow, and those counted inside are there" (seed: u8) {
+  var debate = debate_over([(:oak, fair), (:birch, excellent), (:cherry, excellent)], seed)
+  var seen_in = Set<(Int, Site)>()
+  while debate.election.outcome == :open {
+    debate.step()
+    for id, body in debate.bodies {
+      match debate.task(id) {
+        :inspecting(site) => {
+          from_heart = (body.at - stage.trunk(site).heart).length()
+          expect from_heart < stage.trunk(site).radius + 0.6
+          if from_heart < 1 { seen_in.add((id, site)) }
+        }
+        :dancing(site) => expect seen_in.has((id, site)) and (body.at - body.seat).length() < 2
+        else => {}
+      }
+    }
+  }
+}
