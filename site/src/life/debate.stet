@@ -2,13 +2,13 @@
 // she can sense around her, and the Election decides what comes of it.
 import random { Rng }
 import shading { Vec2, direction }
+import ../rules/day { steps_per_second }
 import ../rules/election { Election, ScoutId, full_honey, scout_count }
 import ../rules/hollow { Hollow, Percent, Site }
 import ../rules/scout { Move, Scout, Task }
 import ./body { Body, run_seconds }
 import ./stage
 
-pub const steps_per_second = 60
 pub const step_seconds: F32 = 1 / F32(steps_per_second)
 pub const signal_seconds: F32 = 1.6
 
@@ -59,10 +59,15 @@ fn is_good_seat(at: Vec2) -> Bool {
   stage.depth_in_cluster(at) > 0.12 and at.y > stage.cluster_top.y + 2
 }
 
+fn shift_seat(edit body: Body, edit rng: Rng) {
+  nearby = body.seat + stage.place_in_circle(edit rng) * 4
+  if is_good_seat(nearby) { body.seat = nearby }
+}
+
 pub fn Debate.step(edit self) {
   for edit signal in @signals { signal.age += step_seconds }
   @signals.retain(signal => signal.age < signal_seconds)
-  if @election.outcome != :open { return }
+  if @election.outcome != :open { return @gather() }
 
   @steps += 1
   for id in 0..scout_count { @step_scout(id) }
@@ -102,6 +107,18 @@ fn Debate.plan(edit self, task: Task, seat: Vec2) -> (Vec2, F32) {
   }
 }
 
+// Once it's over, everyone flies home. If a site has won, they dash about to rouse the cluster.
+fn Debate.gather(edit self) {
+  for edit body in @bodies {
+    body.goal = body.seat
+    if not body.has_arrived() {
+      body.fly(0, step_seconds)
+    } else if @election.outcome is :chosen(_) {
+      shift_seat(edit body, edit @rng)
+    }
+  }
+}
+
 // ## On the cluster
 
 fn Debate.idle(edit self, id: ScoutId) {
@@ -109,8 +126,7 @@ fn Debate.idle(edit self, id: ScoutId) {
   body.walk(1.6, step_seconds)
   if body.wait > 0 { return }
 
-  nearby = body.seat + stage.place_in_circle(edit @rng) * 4
-  if is_good_seat(nearby) { body.seat = nearby }
+  shift_seat(edit body, edit @rng)
   (body.goal, body.wait) = (body.seat, 2 + F32(@rng.float()) * 3)
   if @rng.chance(search_chance) { @act(id, :search) }
 }

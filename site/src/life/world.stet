@@ -1,0 +1,72 @@
+// The wood, and the swarms that come to it one after another. Nothing here needs a GPU.
+import ../rules/day { Day, Phase }
+import ../rules/election { Election, Quorum, full_honey }
+import ../rules/hollow { Hollow, Site }
+import ./debate { Debate, step_seconds }
+
+// What the viewer has chosen. An open election follows each change, and the next starts from it.
+pub data Setup { hollows: Map<Site, Hollow>, quorum: Quorum = 20, allows_butting: Bool = true }
+
+pub type World {
+  pub readonly setup: Setup,
+  pub readonly debate: Debate,
+  pub readonly day: Day = Day {},
+  seed: Int,
+}
+
+pub fn World.new(take setup: Setup, seed: Int) -> World {
+  World { debate: open_debate(setup, seed), setup, seed }
+}
+
+fn open_debate(setup: Setup, seed: Int) -> Debate {
+  var debate = Debate(Election(setup.hollows, setup.quorum), seed)
+  debate.allows_butting = setup.allows_butting
+  debate
+}
+
+pub fn World.call_swarm(edit self) {
+  @seed += 1
+  (@debate, @day) = (open_debate(@setup, @seed), Day {})
+}
+
+pub fn World.step(edit self) {
+  @day.steps += 1
+  if @phase() != :arriving { @debate.step() }
+  if @debate.election.outcome != :open { @day.steps_since_outcome += 1 }
+  if @day.steps_since_outcome >= day.next_dawn_step { @call_swarm() }
+}
+
+pub fn World.phase(self) -> Phase {
+  claim if result is :flying(site) | :settled(site) {
+    @debate.election.scouts.count(scout => scout.task == :inspecting(site))
+      >= @debate.election.quorum
+  }
+
+  @day.phase(@debate.election.outcome)
+}
+
+// ## What the viewer can do
+
+// The swarm's chosen home is left alone until the next morning.
+pub fn World.can_carve(self, site: Site) -> Bool { @debate.election.outcome != :chosen(site) }
+
+pub fn World.carve(edit self, site: Site, hollow: Hollow) {
+  if not @can_carve(site) { return }
+  @setup.hollows[site] = hollow
+  @debate.election.carve(site, hollow)
+}
+
+pub fn World.fill_in(edit self, site: Site) {
+  if not @can_carve(site) { return }
+  _ = @setup.hollows.swap_remove(site)
+  @debate.election.fill_in(site)
+}
+
+pub fn World.set_quorum(edit self, quorum: Quorum) {
+  @setup.quorum = quorum
+  @debate.election.set_quorum(quorum)
+}
+
+pub fn World.allow_butting(edit self, allows: Bool) {
+  (@setup.allows_butting, @debate.allows_butting) = (allows, allows)
+}

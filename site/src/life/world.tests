@@ -1,0 +1,56 @@
+import ./stage
+
+pub const snug = Hollow { liters: 40, exposure: 10 }
+
+pub fn world_with(sites: [Site]) -> World {
+  World(Setup { hollows: Map.of(sites, site => (site, snug)) }, 1)
+}
+
+pub fn run_until(edit world: World, phase: Phase) {
+  while world.phase() != phase { world.step() }
+}
+
+// The phases from one dawn to the next.
+fn phases_of(take world: World) -> List<Phase> {
+  var phases: List<Phase> = [world.phase()]
+  loop {
+    world.step()
+    if world.day.steps == 0 { return phases }
+    if phases.last() != world.phase() { phases.push(world.phase()) }
+  }
+}
+
+expect phases_of(world_with([:pine]))
+  == [:arriving, :debating, :piping(:pine), :flying(:pine), :settled(:pine)]
+
+expect phases_of(world_with([])) == [:arriving, :debating, :starved]
+
+test "every scout is back on the cluster when it takes off" {
+  var world = world_with([:willow])
+  run_until(edit world, :flying(:willow))
+  expect world.debate.bodies.all(body => stage.depth_in_cluster(body.at) > 0)
+}
+
+test "what the viewer changes reaches an open election at once" {
+  var world = world_with([:pine])
+  world.carve(:oak, snug)
+  world.fill_in(:pine)
+  world.set_quorum(7)
+  world.allow_butting(false)
+  expect world.debate.election.hollows.keys() == [:oak] and world.setup.hollows.keys() == [:oak]
+  expect world.debate.election.quorum == 7 and not world.debate.allows_butting
+}
+
+test "after the vote, changes are for the next swarm, and the chosen home can't be touched" {
+  var world = world_with([:pine])
+  run_until(edit world, :piping(:pine))
+  world.fill_in(:pine)
+  world.carve(:pine, Hollow { liters: 10, exposure: 100 })
+  world.carve(:oak, snug)
+  world.set_quorum(40)
+  expect world.debate.election.quorum == 20
+
+  world.call_swarm()
+  expect world.debate.election.hollows == world_with([:oak, :pine]).setup.hollows
+  expect world.debate.election.quorum == 40
+}
