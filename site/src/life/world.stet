@@ -1,4 +1,5 @@
 // The wood, and the swarms that come to it one after another. Nothing here needs a GPU.
+import shading { mix, smoothstep }
 import ../rules/day { Day, Phase }
 import ../rules/election { Election, Quorum, full_honey }
 import ../rules/hollow { Hollow, Site }
@@ -11,6 +12,7 @@ pub type World {
   pub readonly setup: Setup,
   pub readonly debate: Debate,
   pub readonly day: Day = Day {},
+  steps: Size = 0,
   seed: Int,
 }
 
@@ -30,6 +32,7 @@ pub fn World.call_swarm(edit self) {
 }
 
 pub fn World.step(edit self) {
+  @steps += 1
   @day.steps += 1
   if @phase() != :arriving { @debate.step() }
   if @debate.election.outcome != :open { @day.steps_since_outcome += 1 }
@@ -43,6 +46,22 @@ pub fn World.phase(self) -> Phase {
   }
 
   @day.phase(@debate.election.outcome)
+}
+
+// ## Clocks
+
+// Seconds, for whatever sways or drifts. It starts again each hour, so that an F32 stays precise.
+pub fn World.time(self) -> F32 { F32(@steps % (3600 * day.steps_per_second)) * step_seconds }
+
+// The time of day, from 0 at one dawn to 1 at the next. The sun keeps pace with the honey, and
+// hurries on to the evening once the election is over.
+pub fn World.hour(self) -> F32 {
+  (morning, evening): (F32, F32) = (0.1, 0.7)
+  eaten = 1 - F32(@debate.election.honey) / full_honey
+  after = F32(@day.steps_since_outcome)
+  by_honey = mix(morning, evening, eaten) * smoothstep(0, day.arrival_steps, F32(@day.steps))
+  by_flight = mix(by_honey, evening, smoothstep(0, day.settling_step, after))
+  mix(by_flight, 1, smoothstep(day.settling_step, day.next_dawn_step, after))
 }
 
 // ## What the viewer can do

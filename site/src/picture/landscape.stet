@@ -1,0 +1,67 @@
+// The sky, the hills and the meadow, which are all one shader.
+import shading {
+  Rgb, Vec2, exp, floor, fract, noise, rgb, sin, smoothstep, sqrt, srgb, vec2, white,
+}
+import ./light { Light, rough_noise }
+
+const mountain = srgb(0x5f8fb0)
+const hill = srgb(0x6aa574)
+const forest = srgb(0x2f6f58)
+const sunny_grass = srgb(0xb4cc62)
+const deep_grass = srgb(0x3f7d3c)
+const moon_at = vec2(48, 30)
+
+pub fn color_at(at: Vec2, light: Light) -> Rgb {
+  meadow_y = 62 + sin(at.x * 0.04) * 0.9
+  if at.y > meadow_y + 1 { return meadow(at, light) }
+  distance(at, light).mix(meadow(at, light), light.cover(meadow_y - at.y))
+}
+
+fn distance(at: Vec2, light: Light) -> Rgb {
+  peaks = 31 + rough_noise(vec2(at.x * 0.03, 4.2)) * 20
+  slopes = 46 + noise(vec2(at.x * 0.025, 9.5)) * 10
+  var color = sky(at, light)
+  color = ridge(color, mountain, 0.5, at.y - peaks, light)
+  color = ridge(color, hill, 0.28, at.y - slopes, light)
+  color = ridge(color, forest, 0.2, at.y - 57 + treetops(at.x * 1.5 + 40) * 0.8, light)
+  ridge(color, forest, 0.07, at.y - 61 + treetops(at.x), light)
+}
+
+fn treetops(x: F32) -> F32 {
+  across = fract(x * 0.2 + sin(x * 0.37) * 0.3) * 2 - 1
+  sqrt(max(1 - across * across, 0)) * 1.5 + noise(vec2(x * 0.11, 1.5)) * 4
+}
+
+// Lays a ridge over what's behind it. Mist gathers at its foot.
+fn ridge(behind: Rgb, color: Rgb, haze: F32, depth: F32, light: Light) -> Rgb {
+  misty = light.on(color).mix(light.colors.horizon, haze + smoothstep(0, 16, depth) * 0.25)
+  behind.mix(misty, light.cover(-depth))
+}
+
+fn sky(at: Vec2, light: Light) -> Rgb {
+  to_sun = (at - light.sun_at).length()
+  sun = rgb(1, 0.8, 0.45) * (light.cover(to_sun - 3) + exp(-to_sun * 0.11) * 0.7)
+  air = light.colors.zenith.mix(light.colors.horizon, smoothstep(-15, 55, at.y).powi(2))
+  clear = air + sun.mix(night_lights(at, light), light.night)
+
+  drift = vec2(at.x * 0.022 - light.time * 0.008, at.y * 0.085)
+  cloud = rough_noise(drift) - smoothstep(22, 50, at.y) * 0.3
+  lit_side = smoothstep(-0.1, 0.1, rough_noise(drift + vec2(0, 0.16)) - cloud)
+  vapor = light.on(white).mix(air, 0.45 - lit_side * 0.35)
+  clear.mix(vapor, smoothstep(0.55, 0.64, cloud) * 0.9)
+}
+
+fn night_lights(at: Vec2, light: Light) -> Rgb {
+  crescent = max((at - moon_at).length() - 2.8, 2.5 - (at - moon_at - vec2(1.2, -0.6)).length())
+  cell = (at / 4).map(floor)
+  seed = (cell.x * 3 + cell.y * 1001).to_int_clamped()
+  star_at = (cell + vec2(shading.random(seed), shading.random(seed +% 1)) * 0.8 + 0.1) * 4
+  twinkle = shading.random(seed +% 2).powi(3) * (0.75 + 0.25 * sin(light.time * 3 + star_at.x))
+  stars = smoothstep(0.22, 0.03, (at - star_at).length()) * twinkle
+  rgb(0.95, 0.95, 0.8) * (light.cover(crescent) + stars)
+}
+
+fn meadow(at: Vec2, light: Light) -> Rgb {
+  patches = rough_noise(at * vec2(0.05, 0.35)) - 0.5
+  light.on(sunny_grass.mix(deep_grass, smoothstep(56, 88, at.y + patches * 16)))
+}

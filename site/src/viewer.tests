@@ -1,0 +1,45 @@
+// Helpers for tests that open the page. Places are in the stage's units.
+import test_tabs { BrowserTab, TestColor, css, open_blank_tab, wait }
+
+// The GPU is drawn in software, so it only draws when a test asks to look.
+pub fn open_world(width: Int = 1024, height: Int = 640) -> BrowserTab {
+  tab = open_blank_tab()
+  tab.add_gpu()
+  tab.resize(width, height)
+  tab.set_frame_rate(4)
+  tab.visit("/")
+  tab.set_gpu_drawing(false)
+  wait(500ms)
+  tab
+}
+
+pub fn look(tab: BrowserTab) {
+  tab.set_gpu_drawing(true)
+  wait(250ms)
+  tab.set_gpu_drawing(false)
+}
+
+// For looking at the world by hand, from `stet eval`.
+pub fn photograph(tab: BrowserTab, name: Str) {
+  tab.set_gpu_drawing(true)
+  wait(500ms)
+  tab.screenshot(name)
+  tab.set_gpu_drawing(false)
+}
+
+fn on_canvas(tab: BrowserTab, x: F64, y: F64) -> (F64, F64) {
+  box = tab.bounding_box(css("canvas"))
+  scale = min(box.width / 160, box.height / 90)
+  (box.width / 2 + (x - 80) * scale, box.height / 2 + (y - 45) * scale)
+}
+
+pub fn color_at(tab: BrowserTab, x: F64, y: F64) -> TestColor {
+  (left, top) = on_canvas(tab, x, y)
+  tab.color_at(css("canvas"), left, top)
+}
+
+pub fn is_blue(color: TestColor) -> Bool { color.b > color.g and Int(color.b) > Int(color.r) + 40 }
+
+pub fn is_green(color: TestColor) -> Bool { color.g > color.r and color.g > color.b }
+
+pub fn brightness(color: TestColor) -> Int { (Int(color.r) + color.g + color.b) / 3 }
