@@ -3,7 +3,7 @@ import browser
 import gpu
 import graphics
 import ./page/session
-import ./picture/scene
+import ./picture/scene { Scene }
 
 var screen: HTMLCanvasElement? = none
 var has_gpu: Bool? = none
@@ -24,13 +24,14 @@ task find_gpu {
 task play {
   run while @has_gpu == true and @screen is some(canvas)
 
+  picture = Scene()
   var last_frame = await Window.next_frame()
   loop {
     now = await Window.next_frame()
     session.pass_time((now - last_frame) / 1000)
     last_frame = now
     graphics.resize_to_display(canvas)
-    scene.draw(canvas, session.current)
+    picture.draw(canvas, session.current)
   }
 }
 

@@ -10,6 +10,15 @@ test "there's a sky above a meadow" {
   expect is_green(color_at(tab, 45, 72))
 }
 
+test "each tree has its own bark and crown" {
+  tab = open_world()
+  look(tab)
+  (oak_bark, blossom) = (color_at(tab, 62, 65), color_at(tab, 125, 25))
+  expect oak_bark.r > oak_bark.g > oak_bark.b and brightness(oak_bark) < 130
+  expect blossom.r > blossom.b > blossom.g
+  for x in [63.0, 84.5, 105.0, 146.5] { expect is_green(color_at(tab, x, 24)) }
+}
+
 test "a browser without WebGPU is told so" {
   tab = open_tab("/")
   wait(1s)

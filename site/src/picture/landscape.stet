@@ -2,6 +2,8 @@
 import shading {
   Rgb, Vec2, exp, floor, fract, noise, rgb, sin, smoothstep, sqrt, srgb, vec2, white,
 }
+import ../life/stage
+import ../rules/hollow { Site }
 import ./light { Light, rough_noise }
 
 const mountain = srgb(0x5f8fb0)
@@ -9,7 +11,8 @@ const hill = srgb(0x6aa574)
 const forest = srgb(0x2f6f58)
 const sunny_grass = srgb(0xb4cc62)
 const deep_grass = srgb(0x3f7d3c)
-const moon_at = vec2(48, 30)
+const moon_at = vec2(134, 8)
+const trunks = Site.all.map(stage.trunk)
 
 pub fn color_at(at: Vec2, light: Light) -> Rgb {
   meadow_y = 62 + sin(at.x * 0.04) * 0.9
@@ -21,10 +24,10 @@ fn distance(at: Vec2, light: Light) -> Rgb {
   peaks = 31 + rough_noise(vec2(at.x * 0.03, 4.2)) * 20
   slopes = 46 + noise(vec2(at.x * 0.025, 9.5)) * 10
   var color = sky(at, light)
-  color = ridge(color, mountain, 0.5, at.y - peaks, light)
-  color = ridge(color, hill, 0.28, at.y - slopes, light)
-  color = ridge(color, forest, 0.2, at.y - 57 + treetops(at.x * 1.5 + 40) * 0.8, light)
-  ridge(color, forest, 0.07, at.y - 61 + treetops(at.x), light)
+  color = ridge(color, mountain, 0.25, at.y - peaks, light)
+  color = ridge(color, hill, 0.16, at.y - slopes, light)
+  color = ridge(color, forest, 0.12, at.y - 57 + treetops(at.x * 1.5 + 40) * 0.8, light)
+  ridge(color, forest, 0.03, at.y - 61 + treetops(at.x), light)
 }
 
 fn treetops(x: F32) -> F32 {
@@ -48,7 +51,7 @@ fn sky(at: Vec2, light: Light) -> Rgb {
   cloud = rough_noise(drift) - smoothstep(22, 50, at.y) * 0.3
   lit_side = smoothstep(-0.1, 0.1, rough_noise(drift + vec2(0, 0.16)) - cloud)
   vapor = light.on(white).mix(air, 0.45 - lit_side * 0.35)
-  clear.mix(vapor, smoothstep(0.55, 0.64, cloud) * 0.9)
+  clear.mix(vapor, smoothstep(0.5, 0.58, cloud) * 0.9)
 }
 
 fn night_lights(at: Vec2, light: Light) -> Rgb {
@@ -63,5 +66,16 @@ fn night_lights(at: Vec2, light: Light) -> Rgb {
 
 fn meadow(at: Vec2, light: Light) -> Rgb {
   patches = rough_noise(at * vec2(0.05, 0.35)) - 0.5
-  light.on(sunny_grass.mix(deep_grass, smoothstep(56, 88, at.y + patches * 16)))
+  grass = sunny_grass.mix(deep_grass, smoothstep(56, 88, at.y + patches * 16))
+  light.on(grass.mix(grass * rgb(0.3, 0.45, 0.55), shade_of_trees(at + patches * 3)))
+}
+
+fn shade_of_trees(at: Vec2) -> F32 {
+  var shade: F32 = 0
+  for trunk in trunks {
+    offset = (at - vec2(trunk.heart.x + 2, trunk.foot_y + 0.5)) / vec2(14, 3)
+    shade = max(shade, smoothstep(1, 0.6, offset.length()))
+  }
+
+  shade
 }
