@@ -19,6 +19,17 @@ test "each tree has its own bark and crown" {
   for x in [63.0, 84.5, 105.0, 146.5] { expect is_green(color_at(tab, x, 24)) }
 }
 
+test "hollows are drawn to size, in just the trees that have them" {
+  tab = open_world()
+  look(tab)
+
+  // The oak's holds 75 liters, and the willow's 28.
+  expect brightness(color_at(tab, 63, 59.8)) < 40
+  expect brightness(color_at(tab, 146.5, 57.5)) < 40
+  expect brightness(color_at(tab, 146.5, 60.8)) > 60
+  expect brightness(color_at(tab, 84.5, 48)) > 60
+}
+
 test "a browser without WebGPU is told so" {
   tab = open_tab("/")
   wait(1s)

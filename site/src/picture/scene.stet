@@ -5,6 +5,7 @@ import graphics { Frame, RenderPass }
 import shading { Camera2d, Vec2, black, vec2 }
 import ../life/stage
 import ../life/world { World }
+import ./cutaway
 import ./landscape
 import ./leaf { Leaf }
 import ./light { Light }
@@ -33,6 +34,7 @@ pub fn Scene.draw(self, canvas: HTMLCanvasElement, world: World) {
   frame.render_to_screen(black, (edit pass) => {
     pass.camera = camera
     @draw_wood(edit pass, light)
+    draw_hollows(edit pass, world, light)
   })
 }
 
@@ -50,4 +52,8 @@ fn Scene.draw_wood(self, edit pass: RenderPass, light: Light) {
     leaf => leaf.quad(light),
     (pixel, leaf) => leaf.color_at(pixel.uv, light),
   )
+}
+
+fn draw_hollows(edit pass: RenderPass, world: World, light: Light) {
+  pass.draw_quads(gpu.Buffer.of(cutaway.all_in(world)), :alpha, hollow => hollow.quad(), (pixel, hollow) => hollow.color_at(pixel.position_2d(), light))
 }
