@@ -1,25 +1,60 @@
-import test_tabs { css, open_tab, wait }
-import ./viewer { brightness, color_at, is_blue, is_green, look, open_world }
+import shading
+import test_tabs { BrowserTab, css, open_tab, wait }
+import ./life/body { Body }
+import ./life/debate { Signal }
+import ./life/opening
+import ./life/world { World }
+import ./picture/factions
+import ./viewer {
+  brightness, color_at, color_of, colors_around, is_blue, is_brown, is_green, look, open_world,
+  resembles,
+}
 
 with test_tabs
 
+const steps_per_frame = 15
+
+// A twin of the page's world as it's first looked at, which says where each bee should be.
+fn twin() -> World {
+  var wood = opening.first_world()
+  for _ in 0..3 * steps_per_frame { wood.step() }
+  wood
+}
+
+// Runs the page and its twin, a frame at a time, until the twin passes a test, and then looks.
+fn look_when(tab: BrowserTab, is_ready: fn(World) -> Bool) -> World {
+  var wood = twin(), frames = 0
+  while not is_ready(wood) {
+    for _ in 0..steps_per_frame { wood.step() }
+    frames += 1
+  }
+
+  wait(250ms * frames)
+  look(tab)
+  wood
+}
+
 test "there's a sky above a meadow" {
+  set_time_limit(3m)
   tab = open_world()
   look(tab)
-  expect is_blue(color_at(tab, 4, 32))
+  sky = [50.0, 65.0, 95.0, 115.0, 135.0, 155.0].map(x => color_at(tab, x, 0))
+  expect sky.count(is_blue) >= 3  // Clouds may cover the rest.
   expect is_green(color_at(tab, 45, 72))
 }
 
 test "each tree has its own bark and crown" {
+  set_time_limit(3m)
   tab = open_world()
   look(tab)
   (oak_bark, blossom) = (color_at(tab, 62, 65), color_at(tab, 125, 25))
-  expect oak_bark.r > oak_bark.g > oak_bark.b and brightness(oak_bark) < 130
+  expect is_brown(oak_bark) and brightness(oak_bark) < 130
   expect blossom.r > blossom.b > blossom.g
   for x in [63.0, 84.5, 105.0, 146.5] { expect is_green(color_at(tab, x, 24)) }
 }
 
 test "hollows are drawn to size, in just the trees that have them" {
+  set_time_limit(3m)
   tab = open_world()
   look(tab)
 
@@ -28,6 +63,60 @@ test "hollows are drawn to size, in just the trees that have them" {
   expect brightness(color_at(tab, 146.5, 57.5)) < 40
   expect brightness(color_at(tab, 146.5, 60.8)) > 60
   expect brightness(color_at(tab, 84.5, 48)) > 60
+}
+
+test "workers hang from the bough, with scouts among them" {
+  set_time_limit(3m)
+  tab = open_world()
+  look(tab)
+  cluster = colors_around(tab, 26, 36, 7)
+  expect cluster.count(color => is_brown(color) and brightness(color) > 30) > 50
+  expect cluster.any(color => brightness(color) > 200)
+}
+
+test "dancers wear their site's color, and their ripples tint the workers" {
+  set_time_limit(3m)
+  tab = open_world()
+  debate = look_when(tab, _ => true).debate
+  expect debate.election.scouts.count(scout => scout.task is :dancing(_)) >= 4
+  for id, scout in debate.election.scouts {
+    :dancing(site) = scout.task else continue
+    expect resembles(color_of(tab, debate.bodies[id].at), factions.color(site))
+  }
+
+  // The pine's three dancers would cover about a dozen of these places by themselves.
+  expect colors_around(tab, 26, 34, 12).count(is_green) > 40
+}
+
+test "a butt makes a spark" {
+  set_time_limit(3m)
+  tab = open_world()
+  wood = look_when(tab, now => now.debate.signals.any(is_fresh_butt))
+  butt = wood.debate.signals.first_where(is_fresh_butt) else panic("there's no butt")
+  spikes = List.filled_by(
+    8,
+    k => color_of(tab, butt.at + shading.direction(F32(k) * 0.785) * (1.6 + butt.age * 2.5)),
+  )
+  expect spikes.count(color => brightness(color) > 220) >= 5
+}
+
+fn is_fresh_butt(signal: Signal) -> Bool { signal.message == :stop and signal.age < 0.3 }
+
+test "a flying backer leaves a trail of her color" {
+  set_time_limit(3m)
+  tab = open_world()
+  wood = look_when(tab, now => over_meadow(now) is not none)
+  trail = (over_meadow(wood) else panic("nobody is flying")).trail
+  expect resembles(color_of(tab, trail[1].mix(trail[2], 0.5)), factions.color(:willow))
+}
+
+// One of the willow's backers who is in the open air between the oak and the birch.
+fn over_meadow(wood: World) -> Body? {
+  for id, body in wood.debate.bodies {
+    if wood.debate.election.scouts[id].backs == :willow and 70 < body.at.x < 80 { return body }
+  }
+
+  none
 }
 
 test "a browser without WebGPU is told so" {

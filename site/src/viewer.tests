@@ -1,8 +1,9 @@
 // Helpers for tests that open the page. Places are in the stage's units.
+import shading { Rgb, Vec2 }
 import test_tabs { BrowserTab, TestColor, css, open_blank_tab, wait }
 
 // The GPU is drawn in software, so it only draws when a test asks to look.
-pub fn open_world(width: Int = 1024, height: Int = 640) -> BrowserTab {
+pub fn open_world(width: Int = 800, height: Int = 500) -> BrowserTab {
   tab = open_blank_tab()
   tab.add_gpu()
   tab.resize(width, height)
@@ -37,6 +38,30 @@ pub fn color_at(tab: BrowserTab, x: F64, y: F64) -> TestColor {
   (left, top) = on_canvas(tab, x, y)
   tab.color_at(css("canvas"), left, top)
 }
+
+pub fn color_of(tab: BrowserTab, at: Vec2) -> TestColor { color_at(tab, F64(at.x), F64(at.y)) }
+
+// The colors at each whole unit of a square.
+pub fn colors_around(tab: BrowserTab, x: F64, y: F64, reach: Int) -> List<TestColor> {
+  (left, top) = on_canvas(tab, x, y)
+  unit = on_canvas(tab, x + 1, y).0 - left
+  var colors = List<TestColor>()
+  for down in -reach..=reach {
+    for across in -reach..=reach {
+      colors.push(tab.color_at(css("canvas"), left + F64(across) * unit, top + F64(down) * unit))
+    }
+  }
+
+  colors
+}
+
+// Whether a pixel has about this hue, in whatever light.
+pub fn resembles(color: TestColor, wanted: Rgb) -> Bool {
+  (seen, shown) = (shading.vec3(F32(color.r), F32(color.g), F32(color.b)), wanted.to_srgb())
+  seen.normalize_or_zero().dot(shading.vec3(shown.r, shown.g, shown.b).normalize_or_zero()) > 0.98
+}
+
+pub fn is_brown(color: TestColor) -> Bool { color.r > color.g > color.b }
 
 pub fn is_blue(color: TestColor) -> Bool { color.b > color.g and Int(color.b) > Int(color.r) + 40 }
 

@@ -10,7 +10,25 @@ const half_run: F32 = 1.3
 
 // `seat` is her place on the cluster, and `wait` is the seconds until she next makes up her mind.
 // Each has her own `quirk`, so that they don't all weave in step.
-pub data Body { at: Vec2, facing: Vec2, seat: Vec2, goal: Vec2, quirk: F32, wait: F32 = 0 }
+pub data Body {
+  at: Vec2,
+  facing: Vec2,
+  seat: Vec2,
+  goal: Vec2,
+  trail: [Vec2; 10],
+  quirk: F32,
+  wait: F32 = 0,
+}
+
+pub fn Body.new(seat: Vec2, quirk: F32) -> Body {
+  Body { at: seat, facing: direction(quirk), seat, goal: seat, trail: [seat; 10], quirk }
+}
+
+// Each point of her trail chases the one before it.
+pub fn Body.pull_trail(edit self, seconds: F32) {
+  @trail[0] = @at
+  for k in 1..@trail.size { @trail[k] = @trail[k].mix(@trail[k - 1], seconds * 18) }
+}
 
 pub fn Body.has_arrived(self) -> Bool { (@goal - @at).length() < 0.5 }
 

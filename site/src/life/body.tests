@@ -1,6 +1,4 @@
-fn body_at(at: Vec2, goal: Vec2, quirk: F32 = 0) -> Body {
-  Body { at, facing: vec2(-1, 0), seat: at, goal, quirk }
-}
+fn body_at(at: Vec2, goal: Vec2, quirk: F32 = 0) -> Body { Body { ..Body(at, quirk), goal } }
 
 test "a flight across the whole stage ends at its goal" (quirk: u8) {
   var body = body_at(vec2(10, 30), vec2(150, 55), quirk: F32(quirk))

@@ -1,7 +1,7 @@
 // The election, played out in space and time. This decides when each scout tries a move, from what
 // she can sense around her, and the Election decides what comes of it.
 import random { Rng }
-import shading { Vec2, direction }
+import shading { Vec2 }
 import ../rules/day { steps_per_second }
 import ../rules/election { Election, ScoutId, full_honey, scout_count }
 import ../rules/hollow { Hollow, Percent, Site }
@@ -10,7 +10,7 @@ import ./body { Body, run_seconds }
 import ./stage
 
 pub const step_seconds: F32 = 1 / F32(steps_per_second)
-pub const signal_seconds: F32 = 1.6
+pub const signal_seconds: F32 = 2.2
 
 const steps_per_gram = 6
 
@@ -30,8 +30,8 @@ const whim = 8
 // Scouts grow less choosy as the honey goes, and by the end they add this much to every rating.
 const desperation = 25
 
-// What can be seen spreading from a waggle run for a site, or from a butt.
-pub type Message = dance(Site) | stop
+// What can be seen spreading from a waggle run for a site, a butt, or the call to take off.
+pub type Message = dance(Site) | stop | piping
 pub data Signal { message: Message, at: Vec2, age: F32 = 0 }
 
 pub type Debate {
@@ -49,7 +49,7 @@ pub fn Debate.new(take election: Election, seed: Int) -> Debate {
     seat = stage.place_on_cluster(edit rng)
     quirk = F32(rng.float()) * 100
     if not is_good_seat(seat) { continue }
-    bodies.push(Body { at: seat, facing: direction(quirk), seat, goal: seat, quirk })
+    bodies.push(Body(seat, quirk))
   }
 
   Debate { election, bodies, rng }
@@ -64,10 +64,11 @@ fn shift_seat(edit body: Body, edit rng: Rng) {
   if is_good_seat(nearby) { body.seat = nearby }
 }
 
-pub fn Debate.step(edit self) {
+pub fn Debate.step(edit self, is_piping: Bool = false) {
+  for edit body in @bodies { body.pull_trail(step_seconds) }
   for edit signal in @signals { signal.age += step_seconds }
   @signals.retain(signal => signal.age < signal_seconds)
-  if @election.outcome != :open { return @gather() }
+  if @election.outcome != :open { return @gather(is_piping) }
 
   @steps += 1
   for id in 0..scout_count { @step_scout(id) }
@@ -107,14 +108,15 @@ fn Debate.plan(edit self, task: Task, seat: Vec2) -> (Vec2, F32) {
   }
 }
 
-// Once it's over, everyone flies home. If a site has won, they dash about to rouse the cluster.
-fn Debate.gather(edit self) {
+// Once it's over, everyone flies home. While they pipe, they dash about to rouse the cluster.
+fn Debate.gather(edit self, is_piping: Bool) {
   for edit body in @bodies {
     body.goal = body.seat
     if not body.has_arrived() {
       body.fly(0, step_seconds)
-    } else if @election.outcome is :chosen(_) {
+    } else if is_piping {
       shift_seat(edit body, edit @rng)
+      if @rng.chance(0.03) { @signals.push(Signal { message: :piping, at: body.at }) }
     }
   }
 }
@@ -225,6 +227,11 @@ fn Debate.inspect(edit self, id: ScoutId, site: Site) {
 fn Debate.rate(edit self, hollow: Hollow) -> Percent {
   hunger = desperation * (full_honey - @election.honey) / full_honey
   (hollow.quality() + hunger + @rng.between(-whim, whim)).clamp(0, 100)
+}
+
+pub fn Debate.is_flying(self, id: ScoutId) -> Bool {
+  if @election.outcome != :open { return not @bodies[id].has_arrived() }
+  @task(id) is :searching | :flying_to(_) | :flying_home
 }
 
 fn Debate.task(self, id: ScoutId) -> Task { @election.scouts[id].task }

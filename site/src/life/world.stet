@@ -13,7 +13,7 @@ pub type World {
   pub readonly debate: Debate,
   pub readonly day: Day = Day {},
   steps: Size = 0,
-  seed: Int,
+  pub seed: Int,
 }
 
 pub fn World.new(take setup: Setup, seed: Int) -> World {
@@ -34,7 +34,7 @@ pub fn World.call_swarm(edit self) {
 pub fn World.step(edit self) {
   @steps += 1
   @day.steps += 1
-  if @phase() != :arriving { @debate.step() }
+  if @phase() != :arriving { @debate.step(is_piping: @phase() is :piping(_)) }
   if @debate.election.outcome != :open { @day.steps_since_outcome += 1 }
   if @day.steps_since_outcome >= day.next_dawn_step { @call_swarm() }
 }

@@ -1,22 +1,16 @@
 // The page's state: the world, and how time passes in it.
-import ../life/world { Setup, World }
+import ../life/opening
+import ../life/world { World }
 import ../rules/day
 import ../rules/hollow { Hollow, Site }
-
-// The first swarm has a head start, so that there are dances to see as soon as the page opens.
-const head_start_seconds = 32
 
 pub var current = first_world()
 var steps_owed = 0.25
 
+// Every visit opens on the same debate, and the swarms after it are left to chance.
 fn first_world() -> World {
-  offers = [
-    (Site.oak, Hollow { liters: 75, exposure: 10 }),
-    (Site.pine, Hollow { liters: 40, exposure: 50 }),
-    (Site.willow, Hollow { liters: 28, exposure: 5 }),
-  ]
-  var first = World(Setup { hollows: Map.of(offers, offer => offer) }, Random.below(1_000_000))
-  for _ in 0..head_start_seconds * day.steps_per_second { first.step() }
+  var first = opening.first_world()
+  first.seed = Random.below(1_000_000_000)
   first
 }
 

@@ -1,11 +1,12 @@
 // A hollow, cut open so that the viewer can see the scouts inside.
 import math { tau }
-import shading { Quad, Rgb, Rgba, Vec2, fract, noise, sin, smoothstep, srgb, vec2, white }
+import shading { Quad, Rgb, Rgba, Vec2, fract, sin, smoothstep, srgb, vec2, white }
 import ../life/stage { Cavity }
 import ../life/world { World }
 import ../rules/poll
 import ./factions
 import ./light { Light }
+import ./pattern { noise }
 
 const sapwood = srgb(0xf0cf98)
 const heartwood = srgb(0x4a2c18)
@@ -56,7 +57,8 @@ fn Cutaway.wind(self, at: Vec2, light: Light) -> F32 {
   offset = at - @cavity.door
   lane = offset.y + sin(offset.x * 0.6 - light.time * 2) * 0.3
   wisps = smoothstep(0.62, 0.85, noise(vec2(offset.x * 0.22 - light.time * 1.6, lane * 2.6)))
-  wisps * smoothstep(0.3, -0.5, lane.abs() - @cavity.door_radius) * smoothstep(9, 2, offset.x.abs()) * smoothstep(0.05, 0.5, @draft)
+  wisps * smoothstep(0.3, -0.5, lane.abs() - @cavity.door_radius) * smoothstep(9, 2, offset.x.abs())
+    * smoothstep(0.05, 0.5, @draft)
 }
 
 // This is exact at the edge, which is where it matters.

@@ -3,9 +3,9 @@ import shading { Rgb, srgb }
 import ../rules/hollow { Site }
 
 pub table hex(site: Site) -> u32 {
-  :oak => 0xff4b3e
-  :birch => 0x33a7ff
-  :pine => 0x2fe07f
+  :oak    => 0xff4b3e
+  :birch  => 0x33a7ff
+  :pine   => 0x2fe07f
   :cherry => 0xff85d8
   :willow => 0xa276ff
 }

@@ -1,10 +1,9 @@
 // The sky, the hills and the meadow, which are all one shader.
-import shading {
-  Rgb, Vec2, exp, floor, fract, noise, rgb, sin, smoothstep, sqrt, srgb, vec2, white,
-}
+import shading { Rgb, Vec2, exp, floor, fract, rgb, sin, smoothstep, sqrt, srgb, vec2, white }
 import ../life/stage
 import ../rules/hollow { Site }
-import ./light { Light, rough_noise }
+import ./light { Light }
+import ./pattern { hash, noise, rough_noise }
 
 const mountain = srgb(0x5f8fb0)
 const hill = srgb(0x6aa574)
@@ -47,19 +46,19 @@ fn sky(at: Vec2, light: Light) -> Rgb {
   air = light.colors.zenith.mix(light.colors.horizon, smoothstep(-15, 55, at.y).powi(2))
   clear = air + sun.mix(night_lights(at, light), light.night)
 
-  drift = vec2(at.x * 0.022 - light.time * 0.008, at.y * 0.085)
+  drift = vec2(at.x * 0.04 - light.time * 0.015, at.y * 0.11)
   cloud = rough_noise(drift) - smoothstep(22, 50, at.y) * 0.3
   lit_side = smoothstep(-0.1, 0.1, rough_noise(drift + vec2(0, 0.16)) - cloud)
   vapor = light.on(white).mix(air, 0.45 - lit_side * 0.35)
-  clear.mix(vapor, smoothstep(0.5, 0.58, cloud) * 0.9)
+  clear.mix(vapor, smoothstep(0.56, 0.63, cloud) * 0.9)
 }
 
 fn night_lights(at: Vec2, light: Light) -> Rgb {
   crescent = max((at - moon_at).length() - 2.8, 2.5 - (at - moon_at - vec2(1.2, -0.6)).length())
   cell = (at / 4).map(floor)
-  seed = (cell.x * 3 + cell.y * 1001).to_int_clamped()
-  star_at = (cell + vec2(shading.random(seed), shading.random(seed +% 1)) * 0.8 + 0.1) * 4
-  twinkle = shading.random(seed +% 2).powi(3) * (0.75 + 0.25 * sin(light.time * 3 + star_at.x))
+  luck = hash(cell)
+  star_at = (cell + (vec2(37, 91) * luck).map(fract) * 0.8 + 0.1) * 4
+  twinkle = luck.powi(5) * (0.75 + 0.25 * sin(light.time * 3 + star_at.x))
   stars = smoothstep(0.22, 0.03, (at - star_at).length()) * twinkle
   rgb(0.95, 0.95, 0.8) * (light.cover(crescent) + stars)
 }

@@ -1,6 +1,6 @@
 // The light at one moment. Everything is colored by it, so that the parts look like one place.
 import math { pi }
-import shading { Rgb, Vec2, noise, rgb, saturate, sin, smoothstep, srgb, vec2 }
+import shading { Rgb, Vec2, rgb, saturate, sin, smoothstep, srgb, vec2 }
 import ../life/world { World }
 
 const sunset_hour: F32 = 0.76
@@ -55,8 +55,3 @@ pub fn Light.on(self, color: Rgb) -> Rgb { color * @colors.tint }
 
 // How much of a pixel a shape covers, given the distance to its edge, which is negative inside.
 pub fn Light.cover(self, distance: F32) -> F32 { saturate(0.5 - distance / @pixel) }
-
-// Noise from 0 to 1, with detail at three scales.
-pub fn rough_noise(at: Vec2) -> F32 {
-  noise(at) * 0.57 + noise(at * 2.1 + 7) * 0.29 + noise(at * 4.3 + 3) * 0.14
-}

@@ -1,6 +1,7 @@
 // Trunks and branches.
-import shading { Quad, Rgb, Rgba, Vec2, exp, mix, noise, saturate, smoothstep, vec2 }
+import shading { Quad, Rgb, Rgba, Vec2, exp, mix, saturate, smoothstep, vec2 }
 import ./light { Light }
+import ./pattern { noise }
 
 // `grain` is how many marks there are in a unit, across the limb and along it.
 pub data Bark { color: Rgb, marks: Rgb, grain: Vec2 }

@@ -19,7 +19,7 @@ table foliage_of(site: Site) -> Foliage {
 
 table bark_of(site: Site) -> Bark {
   :oak    => Bark { color: srgb(0x94704c), marks: srgb(0x654830), grain: vec2(1.5, 0.16) }
-  :birch  => Bark { color: srgb(0xf2ecdf), marks: srgb(0x55504c), grain: vec2(0.3, 1.1) }
+  :birch  => Bark { color: srgb(0xf2ecdf), marks: srgb(0x77716a), grain: vec2(0.45, 1.7) }
   :pine   => Bark { color: srgb(0xb06c44), marks: srgb(0x7c452c), grain: vec2(1, 0.35) }
   :cherry => Bark { color: srgb(0x7a4c48), marks: srgb(0xa0756a), grain: vec2(0.4, 2) }
   :willow => Bark { color: srgb(0x958a6e), marks: srgb(0x685f4a), grain: vec2(1.9, 0.1) }

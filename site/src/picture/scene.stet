@@ -2,22 +2,30 @@
 import browser
 import gpu
 import graphics { Frame, RenderPass }
-import shading { Camera2d, Vec2, black, vec2 }
+import shading { Camera2d, Quad, Vec2, black, vec2 }
+import ../life/journey { Journey }
 import ../life/stage
 import ../life/world { World }
+import ./bee { Bee }
 import ./cutaway
 import ./landscape
 import ./leaf { Leaf }
 import ./light { Light }
 import ./limb { Limb }
 import ./plants { Plants }
+import ./signs
+import ./swarm
 
 // What never changes is sent to the GPU once.
-pub type Scene { limbs: gpu.Buffer<Limb>, leaves: gpu.Buffer<Leaf> }
+pub type Scene { limbs: gpu.Buffer<Limb>, leaves: gpu.Buffer<Leaf>, seats: gpu.Buffer<Vec2> }
 
 pub fn Scene.new() -> Scene {
   grown = Plants()
-  Scene { limbs: gpu.Buffer.of(grown.limbs), leaves: gpu.Buffer.of(grown.leaves) }
+  Scene {
+    limbs: gpu.Buffer.of(grown.limbs),
+    leaves: gpu.Buffer.of(grown.leaves),
+    seats: gpu.Buffer.of(swarm.worker_seats()),
+  }
 }
 
 // The view from a canvas of this size. It has the whole stage in its middle, and more of the sky
@@ -31,10 +39,16 @@ pub fn Scene.draw(self, canvas: HTMLCanvasElement, world: World) {
   frame = Frame.new(canvas)
   camera = camera_for(vec2(F32(frame.width), F32(frame.height)))
   light = Light(world, camera.size.y / F32(frame.height))
+  workers = swarm.workers(@seats, world, light)
   frame.render_to_screen(black, (edit pass) => {
     pass.camera = camera
     @draw_wood(edit pass, light)
     draw_hollows(edit pass, world, light)
+    draw_core(edit pass, world)
+    draw_bees(edit pass, workers, light)
+    draw_signs(edit pass, world, light)
+    draw_bees(edit pass, gpu.Buffer.of(swarm.scouts(world, light)), light)
+    draw_sparks(edit pass, world, light)
   })
 }
 
@@ -46,14 +60,56 @@ fn Scene.draw_wood(self, edit pass: RenderPass, light: Light) {
     limb => limb.quad(),
     (pixel, limb) => limb.color_at(pixel.position_2d(), light),
   )
-  pass.draw_quads(
-    @leaves,
-    :alpha,
-    leaf => leaf.quad(light),
-    (pixel, leaf) => leaf.color_at(pixel.uv, light),
-  )
+  leaf.draw_all(edit pass, @leaves, light)
 }
 
 fn draw_hollows(edit pass: RenderPass, world: World, light: Light) {
-  pass.draw_quads(gpu.Buffer.of(cutaway.all_in(world)), :alpha, hollow => hollow.quad(), (pixel, hollow) => hollow.color_at(pixel.position_2d(), light))
+  pass.draw_quads(
+    gpu.Buffer.of(cutaway.all_in(world)),
+    :alpha,
+    hollow => hollow.quad(),
+    (pixel, hollow) => hollow.color_at(pixel.position_2d(), light),
+  )
+}
+
+fn draw_core(edit pass: RenderPass, world: World) {
+  pass.draw_quads(
+    gpu.Buffer.of([Journey.of(world).density()]),
+    :alpha,
+    _ => Quad.square(stage.cluster_center, 24),
+    (pixel, density) => swarm.core_color(pixel.position_2d(), density),
+  )
+}
+
+fn draw_bees(edit pass: RenderPass, bees: gpu.Buffer<Bee>, light: Light) {
+  pass.draw_quads(
+    bees,
+    :premultiplied,
+    bee => bee.quad(),
+    (pixel, bee) => bee.color_at(pixel.uv, light),
+  )
+}
+
+fn draw_signs(edit pass: RenderPass, world: World, light: Light) {
+  pass.draw_quads(
+    gpu.Buffer.of(signs.ripples(world.debate)),
+    :alpha,
+    ripple => ripple.quad(),
+    (pixel, ripple) => ripple.color_at(pixel.position_2d(), light),
+  )
+  pass.draw_quads(
+    gpu.Buffer.of(signs.streaks(world.debate)),
+    :alpha,
+    streak => streak.quad(),
+    (pixel, streak) => streak.color_at(pixel.uv),
+  )
+}
+
+fn draw_sparks(edit pass: RenderPass, world: World, light: Light) {
+  pass.draw_quads(
+    gpu.Buffer.of(signs.sparks(world.debate)),
+    :alpha,
+    spark => spark.quad(),
+    (pixel, spark) => spark.color_at(pixel.position_2d(), light),
+  )
 }
