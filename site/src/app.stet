@@ -2,8 +2,11 @@
 import browser
 import gpu
 import graphics
+import ./page/narration
+import ./page/placards { SitePlacard, SwarmPlacard }
 import ./page/session
 import ./picture/scene { Scene }
+import ./rules/hollow { Site }
 
 var screen: HTMLCanvasElement? = none
 var has_gpu: Bool? = none
@@ -36,12 +39,20 @@ task play {
 }
 
 view Page() {
-  <main>
-    <canvas
-      role="img"
-      aria-label="A swarm of bees hangs from a branch, and its scouts fly to and from five trees."
-      on.mount={@screen = element}
-    ></canvas>
+  <main class="dark">
+    <div class="scene">
+      <canvas
+        role="img"
+        aria-label="A swarm of bees hangs from a branch, and its scouts fly to and from five trees."
+        on.mount={@screen = element}
+      ></canvas>
+      <div class="stage">
+        <h1>"The Swarm Holds an Election"</h1>
+        <p class="narration" role="status">{narration.describe(session.current)}</p>
+        <SwarmPlacard/>
+        for site in Site.all { <SitePlacard site={site}/> }
+      </div>
+    </div>
     if @has_gpu == false {
       <p class="no-gpu">"This page needs a browser that has WebGPU."</p>
     }

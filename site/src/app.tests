@@ -2,7 +2,6 @@ import shading
 import test_tabs { BrowserTab, css, open_tab, wait }
 import ./life/body { Body }
 import ./life/debate { Signal }
-import ./life/opening
 import ./life/world { World }
 import ./picture/factions
 import ./viewer {
@@ -14,16 +13,9 @@ with test_tabs
 
 const steps_per_frame = 15
 
-// A twin of the page's world as it's first looked at, which says where each bee should be.
-fn twin() -> World {
-  var wood = opening.first_world()
-  for _ in 0..3 * steps_per_frame { wood.step() }
-  wood
-}
-
 // Runs the page and its twin, a frame at a time, until the twin passes a test, and then looks.
 fn look_when(tab: BrowserTab, is_ready: fn(World) -> Bool) -> World {
-  var wood = twin(), frames = 0
+  var wood = viewer.twin_after(250ms), frames = 0
   while not is_ready(wood) {
     for _ in 0..steps_per_frame { wood.step() }
     frames += 1

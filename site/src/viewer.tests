@@ -1,6 +1,8 @@
 // Helpers for tests that open the page. Places are in the stage's units.
 import shading { Rgb, Vec2 }
 import test_tabs { BrowserTab, TestColor, css, open_blank_tab, wait }
+import ./life/opening
+import ./life/world { World }
 
 // The GPU is drawn in software, so it only draws when a test asks to look.
 pub fn open_world(width: Int = 800, height: Int = 500) -> BrowserTab {
@@ -12,6 +14,13 @@ pub fn open_world(width: Int = 800, height: Int = 500) -> BrowserTab {
   tab.set_gpu_drawing(false)
   wait(500ms)
   tab
+}
+
+// A twin of the page's world, some time after open_world, which says what the page should show.
+pub fn twin_after(time: Duration) -> World {
+  var twin = opening.first_world()
+  for _ in 0..(time + 500ms).ms() * 60 / 1000 { twin.step() }
+  twin
 }
 
 pub fn look(tab: BrowserTab) {

@@ -2,7 +2,7 @@
 import shading { Rgb, srgb }
 import ../rules/hollow { Site }
 
-pub table hex(site: Site) -> u32 {
+table hex(site: Site) -> u32 {
   :oak    => 0xff4b3e
   :birch  => 0x33a7ff
   :pine   => 0x2fe07f
@@ -13,3 +13,8 @@ pub table hex(site: Site) -> u32 {
 const colors = Site.all.map(site => srgb(hex(site)))
 
 pub fn color(site: Site) -> Rgb { colors[Int(site)] }
+
+// The red, green and blue, as CSS takes them.
+pub fn channels(site: Site) -> (u8, u8, u8) {
+  (u8.wrap(hex(site) >> 16), u8.wrap(hex(site) >> 8), u8.wrap(hex(site)))
+}

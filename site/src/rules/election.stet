@@ -1,6 +1,6 @@
 // One swarm's election: its scouts, the hollows on offer, its honey and the outcome. It's all in
 // whole numbers, and knows nothing of where a bee is or how long anything takes.
-import ./hollow { Hollow, Site }
+import ./hollow { Hollow, Percent, Site }
 import ./scout { Move, Scout }
 
 pub const scout_count = 100
@@ -36,6 +36,14 @@ pub type Election {
 pub fn Election.new(take hollows: Map<Site, Hollow>, quorum: Quorum) -> Election {
   Election { scouts: List.filled(scout_count, Scout()), hollows, quorum }
 }
+
+// The best hollow on offer, if it's better than the one at this site.
+pub fn Election.better_than(self, site: Site) -> Site? {
+  best = try Site.all.max_by(other => @quality_at(other))
+  if @quality_at(best) > @quality_at(site) { best } else { none }
+}
+
+pub fn Election.quality_at(self, site: Site) -> Percent { @hollows.get(site)?.quality() else 0 }
 
 fn count_inside(scouts: [Scout], site: Site) -> Int {
   scouts.count(scout => scout.task == :inspecting(site))

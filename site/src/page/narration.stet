@@ -1,0 +1,48 @@
+// A sentence on how the election stands.
+import ../life/world { World }
+import ../rules/election { Election }
+import ../rules/hollow { Site }
+import ../rules/poll
+
+// A lead of fewer backers than this is too close to call.
+const clear_lead = 4
+
+pub fn describe(world: World) -> Text {
+  vote = world.debate.election
+  match world.phase() {
+    :arriving => "A homeless swarm comes to rest on the apple bough."
+    :debating => describe_debate(vote)
+    :piping(site) => "Quorum at the {site.name}! The scouts race home to rouse the cluster."
+    :flying(site) => "The whole swarm takes off for the {site.name}."
+    :settled(site) => "The swarm builds its comb in the {site.name}, {verdict(vote, site)}."
+    :starved => "The honey ran out before {vote.quorum} scouts met at one hollow."
+  }
+}
+
+fn describe_debate(vote: Election) -> Text {
+  if vote.hollows.is_empty() { return "There's nowhere to live. Carve a hollow!" }
+  ranking =
+    Site.all.map(site => (site, poll.tally(vote.scouts, site).backing)).sorted_by(entry => -entry.1)
+  ((first, most), (second, next_most)) = (ranking[0], ranking[1])
+  if most == 0 {
+    return "Scouts are searching the wood, and none has a hollow to dance for."
+  }
+
+  if next_most == 0 {
+    return "Only the {first.name} has backers. It needs {vote.quorum} scouts inside at once."
+  }
+
+  if most - next_most < clear_lead {
+    return "The {first.name} and the {second.name} are neck and neck."
+  }
+
+  "The {first.name} leads the {second.name}. It needs {vote.quorum} scouts inside at once."
+}
+
+fn verdict(vote: Election, site: Site) -> Text {
+  if vote.better_than(site) is some(best) {
+    "though the {best.name} was better"
+  } else {
+    "and no hollow was better"
+  }
+}

@@ -1,0 +1,27 @@
+import ../rules/hollow { Hollow }
+
+fn vote_with(oak: Int, pine: Int) -> Election {
+  var vote = Election(Map(), 20)
+  vote.carve(:oak, Hollow { liters: 40, exposure: 0 })
+  vote.carve(:pine, Hollow { liters: 40, exposure: 50 })
+  for id in 0..oak + pine {
+    vote.act(id, :visit(if id < oak { :oak } else { :pine }))
+    vote.act(id, :enter)
+    vote.act(id, :judge(90))
+  }
+
+  vote
+}
+
+fn standing(oak: Int, pine: Int) -> Text { describe_debate(vote_with(oak, pine)) }
+
+test standing {
+  0, 0 => "Scouts are searching the wood, and none has a hollow to dance for."
+  0, 1 => "Only the pine has backers. It needs 20 scouts inside at once."
+  5, 2 => "The oak and the pine are neck and neck."
+  2, 6 => "The pine leads the oak. It needs 20 scouts inside at once."
+}
+
+expect describe_debate(Election(Map(), 20)) == "There's nowhere to live. Carve a hollow!"
+expect verdict(vote_with(0, 0), :pine) == "though the oak was better"
+expect verdict(vote_with(0, 0), :oak) == "and no hollow was better"

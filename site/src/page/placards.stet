@@ -1,0 +1,54 @@
+// The tallies that stand under each tree, and under the swarm.
+import ../life/stage
+import ../picture/factions
+import ../rules/election { full_honey, scout_count }
+import ../rules/hollow { Site }
+import ../rules/poll
+import ./session
+
+pub view SitePlacard(site: Site) {
+  live tally = poll.tally(session.current.debate.election.scouts, site)
+  live quorum = session.current.debate.election.quorum
+  live outcome = session.current.debate.election.outcome
+  live hollow = session.current.setup.hollows.get(site)
+
+  (red, green, blue) = factions.channels(site)
+
+  <section
+    class="placard site {site.name}"
+    class.chosen={@outcome == :chosen(site)}
+    style.--left="{stage.trunk(site).heart.x / stage.size.x * 100}%"
+    style.--faction="rgb({red} {green} {blue})"
+  >
+    <header>
+      <h2>{site.title}</h2>
+      <p class="backing"><strong>"{@tally.backing}"</strong>" for"</p>
+    </header>
+    if @hollow is some(hollow) {
+      <Gauge value={@tally.inside} most={@quorum}/>
+      <p class="inside">
+        "{@tally.inside} of {@quorum} "
+        if @outcome == :open { "inside" } else { "at the close" }
+      </p>
+      <p class="muted">"{hollow.liters} L, {hollow.exposure}% open"</p>
+    }
+  </section>
+}
+
+pub view SwarmPlacard() {
+  live honey = session.current.debate.election.honey
+  live undecided = poll.undecided(session.current.debate.election.scouts)
+
+  <section class="placard swarm">
+    <header>
+      <h2>"{scout_count} scouts"</h2>
+      <p class="undecided"><strong>"{@undecided}"</strong>" undecided"</p>
+    </header>
+    <Gauge value={@honey} most={full_honey}/>
+    <p class="honey">"{@honey.with_commas()} g of honey left"</p>
+  </section>
+}
+
+view Gauge(value: Int, most: Int) {
+  <div class="gauge"><div style.width="{F64(value) * 100 / F64(most)}%"></div></div>
+}
