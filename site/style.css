@@ -12,6 +12,7 @@
 main { display: grid; grid-template: 1fr auto / 100%; height: 100dvh; }
 .scene { position: relative; container-type: size; overflow: hidden; }
 canvas { display: block; width: 100%; height: 100%; touch-action: none; }
+canvas.carvable { cursor: crosshair; }
 .no-gpu { position: fixed; inset: 35% 1rem auto; text-align: center; font-size: 1.3rem; }
 
 /* This box lies exactly over the stage, as scene.camera_for frames it. */
@@ -69,6 +70,9 @@ canvas { display: block; width: 100%; height: 100%; touch-action: none; }
 .placard.site { left: var(--left); top: 80%; width: 12.3%; translate: -50%; }
 .placard.chosen { box-shadow: 0 0 0 0.2em var(--faction), 0 0 2em var(--faction); }
 .placard.swarm { --faction: var(--honey); left: 3.5%; bottom: 2%; width: 26%; }
+
+.invitation { min-height: 2.1em; line-height: 1.05; opacity: 0.8; }
+.placard > button { min-height: 0; height: 2em; padding: 0; gap: 0.4em; font-size: 0.95em; }
 
 .gauge { height: 0.5em; border-radius: 0.25em; background: rgb(255 255 255 / 0.16); overflow: hidden; }
 .gauge > div { height: 100%; background: var(--faction); }

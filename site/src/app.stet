@@ -2,6 +2,7 @@
 import browser
 import gpu
 import graphics
+import ./page/hand
 import ./page/narration
 import ./page/placards { SitePlacard, SwarmPlacard }
 import ./page/session
@@ -31,10 +32,14 @@ task play {
   var last_frame = await Window.next_frame()
   loop {
     now = await Window.next_frame()
-    session.pass_time((now - last_frame) / 1000)
+
+    // A hidden tab gets no frames, so the gap is limited.
+    seconds = min((now - last_frame) / 1000, 0.25)
     last_frame = now
+    hand.pass_time(seconds)
+    session.pass_time(seconds)
     graphics.resize_to_display(canvas)
-    picture.draw(canvas, session.current)
+    picture.draw(canvas, session.current, hand.attention)
   }
 }
 
@@ -44,7 +49,13 @@ view Page() {
       <canvas
         role="img"
         aria-label="A swarm of bees hangs from a branch, and its scouts fly to and from five trees."
+        class.carvable={hand.hovered is not none}
         on.mount={@screen = element}
+        on.pointerdown={hand.press(event)}
+        on.pointermove={hand.move(event)}
+        on.pointerup={hand.release()}
+        on.pointercancel={hand.leave()}
+        on.pointerleave={hand.leave()}
       ></canvas>
       <div class="stage">
         <h1>"The Swarm Holds an Election"</h1>

@@ -43,6 +43,11 @@ fn on_canvas(tab: BrowserTab, x: F64, y: F64) -> (F64, F64) {
   (box.width / 2 + (x - 80) * scale, box.height / 2 + (y - 45) * scale)
 }
 
+pub fn point_at(tab: BrowserTab, x: F64, y: F64) {
+  (left, top) = on_canvas(tab, x, y)
+  tab.point_at(css("canvas"), left, top)
+}
+
 pub fn color_at(tab: BrowserTab, x: F64, y: F64) -> TestColor {
   (left, top) = on_canvas(tab, x, y)
   tab.color_at(css("canvas"), left, top)

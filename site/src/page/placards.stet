@@ -5,12 +5,12 @@ import ../rules/election { full_honey, scout_count }
 import ../rules/hollow { Site }
 import ../rules/poll
 import ./session
+import ./workbench { Workbench }
 
 pub view SitePlacard(site: Site) {
   live tally = poll.tally(session.current.debate.election.scouts, site)
   live quorum = session.current.debate.election.quorum
   live outcome = session.current.debate.election.outcome
-  live hollow = session.current.setup.hollows.get(site)
 
   (red, green, blue) = factions.channels(site)
 
@@ -24,14 +24,16 @@ pub view SitePlacard(site: Site) {
       <h2>{site.title}</h2>
       <p class="backing"><strong>"{@tally.backing}"</strong>" for"</p>
     </header>
-    if @hollow is some(hollow) {
+    if session.current.setup.hollows.has(site) {
       <Gauge value={@tally.inside} most={@quorum}/>
       <p class="inside">
         "{@tally.inside} of {@quorum} "
         if @outcome == :open { "inside" } else { "at the close" }
       </p>
-      <p class="muted">"{hollow.liters} L, {hollow.exposure}% open"</p>
+    } else {
+      <p class="invitation">"Hold the trunk to hollow it out."</p>
     }
+    <Workbench site={site}/>
   </section>
 }
 

@@ -3,6 +3,7 @@ import ../life/opening
 import ../life/world { World }
 import ../rules/day
 import ../rules/hollow { Hollow, Site }
+import ../rules/hollow { Hollow, Site }
 
 pub var current = first_world()
 var steps_owed = 0.25
@@ -14,7 +15,7 @@ fn first_world() -> World {
   first
 }
 
-// Steps are all the same length. A hidden tab gets no frames, so the gap is limited.
+// Steps are all the same length. What's left over waits for the next frame.
 pub fn pass_time(seconds: F64) {
   @steps_owed += min(seconds, 0.25) * day.steps_per_second
   while @steps_owed >= 1 {
@@ -22,3 +23,7 @@ pub fn pass_time(seconds: F64) {
     @steps_owed -= 1
   }
 }
+
+pub fn carve(site: Site, shape: Hollow) { @current.carve(site, shape) }
+
+pub fn fill_in(site: Site) { @current.fill_in(site) }

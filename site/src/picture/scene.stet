@@ -6,7 +6,9 @@ import shading { Camera2d, Quad, Vec2, black, vec2 }
 import ../life/journey { Journey }
 import ../life/stage
 import ../life/world { World }
+import ../rules/hollow { Site }
 import ./bee { Bee }
+import ./carving
 import ./cutaway
 import ./landscape
 import ./leaf { Leaf }
@@ -15,6 +17,9 @@ import ./limb { Limb }
 import ./plants { Plants }
 import ./signs
 import ./swarm
+
+// What the viewer is busy with.
+pub data Attention { carving: Site? }
 
 // What never changes is sent to the GPU once.
 pub type Scene { limbs: gpu.Buffer<Limb>, leaves: gpu.Buffer<Leaf>, seats: gpu.Buffer<Vec2> }
@@ -35,7 +40,7 @@ pub fn camera_for(canvas_size: Vec2) -> Camera2d {
   Camera2d { top_left: (stage.size - size) / 2, size }
 }
 
-pub fn Scene.draw(self, canvas: HTMLCanvasElement, world: World) {
+pub fn Scene.draw(self, canvas: HTMLCanvasElement, world: World, attention: Attention) {
   frame = Frame.new(canvas)
   camera = camera_for(vec2(F32(frame.width), F32(frame.height)))
   light = Light(world, camera.size.y / F32(frame.height))
@@ -49,6 +54,9 @@ pub fn Scene.draw(self, canvas: HTMLCanvasElement, world: World) {
     draw_signs(edit pass, world, light)
     draw_bees(edit pass, gpu.Buffer.of(swarm.scouts(world, light)), light)
     draw_sparks(edit pass, world, light)
+    if attention.carving is some(site) {
+      leaf.draw_all(edit pass, gpu.Buffer.of(carving.chips(site, light.time)), light)
+    }
   })
 }
 
@@ -64,6 +72,12 @@ fn Scene.draw_wood(self, edit pass: RenderPass, light: Light) {
 }
 
 fn draw_hollows(edit pass: RenderPass, world: World, light: Light) {
+  pass.draw_quads(
+    gpu.Buffer.of(carving.marks(world)),
+    :alpha,
+    mark => mark.quad(),
+    (pixel, mark) => mark.color_at(pixel.position_2d(), light),
+  )
   pass.draw_quads(
     gpu.Buffer.of(cutaway.all_in(world)),
     :alpha,

@@ -1,0 +1,39 @@
+import test_tabs { css, wait }
+import ../picture/factions
+import ../viewer { brightness, color_at, look, open_world, point_at, resembles }
+
+with test_tabs
+
+test "holding a trunk carves a hollow where its mark was, and dragging opens the door" {
+  set_time_limit(3m)
+  tab = open_world()
+  look(tab)
+  expect resembles(color_at(tab, 84.5, 48), factions.color(:birch))
+
+  point_at(tab, 86, 60)
+  tab.pointer_down()
+  wait(2s)
+  point_at(tab, 76, 60)
+  tab.pointer_up()
+  wait(1s)
+  look(tab)
+  expect tab.texts(css(".birch .reshape")) == ["41 L, 75% open"]
+  expect brightness(color_at(tab, 85.5, 52.5)) < 70
+}
+
+test "buttons and sliders carve, reshape and fill in a hollow" {
+  set_time_limit(3m)
+  tab = open_world()
+  tab.click("Carve the cherry")
+  tab.click("20 L, 15% open")
+  tab.type("Size", "50")
+  tab.type("Exposure", "25")
+  expect tab.texts(css(".cherry .reshape")) == ["50 L, 25% open"]
+  expect tab.texts(css(".rating")) == ["Worth 72 out of 100."]
+
+  tab.press("escape")
+  expect tab.texts(css(".pine .backing")) != ["0 for"]
+  tab.click("40 L, 50% open")
+  tab.click("Fill it in")
+  expect tab.texts(css(".pine .backing")) == ["0 for"] and tab.is_visible("Carve the pine")
+}

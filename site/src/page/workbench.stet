@@ -1,0 +1,55 @@
+// Carving with buttons and sliders, for exact experiments and for the keyboard.
+import icons { Icon }
+import widgets/menus
+import ../life/chisel
+import ../rules/hollow { Hollow, Site, ideal_liters, least_liters, most_liters }
+import ./session
+
+pub view Workbench(site: Site) {
+  if session.current.setup.hollows.get(site) is some(shape) {
+    <menus.Popover
+      class="reshape"
+      popup_label="The {site.name}'s hollow"
+      disabled={not session.current.can_carve(site)}
+    >
+      view label() {
+        <Icon name={icons.sliders_horizontal}/>"{shape.liters} L, {shape.exposure}% open"
+      }
+      <Sliders site={site} shape={shape}/>
+    </menus.Popover>
+  } else {
+    <button aria-label="Carve the {site.name}" on.click={session.carve(site, chisel.first_cut)}>
+      <Icon name={icons.axe}/>"Carve"
+    </button>
+  }
+}
+
+view Sliders(site: Site, shape: Hollow) {
+  <div class="stack">
+    <label>
+      "Size"
+      <input
+        type="range"
+        min={least_liters}
+        max={most_liters}
+        value={shape.liters}
+        on.input={session.carve(site, Hollow { ..shape, liters: value })}
+      />
+    </label>
+    <label>
+      "Exposure"
+      <input
+        type="range"
+        min="0"
+        max="100"
+        value={shape.exposure}
+        on.input={session.carve(site, Hollow { ..shape, exposure: value })}
+      />
+    </label>
+    <p>
+      <strong class="rating">"Worth {shape.quality()} out of 100."</strong>
+      " Bees like about {ideal_liters} liters, out of the wind."
+    </p>
+    <button class="danger" on.click={session.fill_in(site)}>"Fill it in"</button>
+  </div>
+}

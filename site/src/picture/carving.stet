@@ -1,0 +1,44 @@
+// The chalk marks that invite the viewer to carve, and the chips that fly when they do.
+import shading { Quad, Rgb, Rgba, Vec2, direction, fract, random, sin, smoothstep, srgb, vec2 }
+import ../life/stage
+import ../life/world { World }
+import ../rules/hollow { Site }
+import ./factions
+import ./leaf { Leaf }
+import ./light { Light }
+
+const chip_color = srgb(0xf7dca8)
+
+pub data Mark { at: Vec2, color: Rgb }
+
+pub fn marks(world: World) -> List<Mark> {
+  Site.all
+    .filter(site => not world.setup.hollows.has(site))
+    .map(site => Mark { at: stage.trunk(site).heart, color: factions.color(site) })
+}
+
+pub fn Mark.quad(self) -> Quad { Quad.square(@at, 4) }
+
+// A plus sign in a dashed ring, which slowly turns.
+pub fn Mark.color_at(self, at: Vec2, light: Light) -> Rgba {
+  offset = at - @at + 0.0001
+  dashes = smoothstep(-0.6, -0.3, sin(offset.y.atan2(offset.x) * 10 - light.time * 2))
+  ring = light.cover((offset.length() - 3).abs() - 0.22) * dashes
+  arms = max(min(offset.x.abs(), offset.y.abs()) - 0.28, offset.max_abs_component() - 1.4)
+  light.on(@color).with_alpha(max(ring, light.cover(arms)))
+}
+
+// A chip has the shape of a leaf, so it's drawn as one.
+pub fn chips(site: Site, time: F32) -> List<Leaf> {
+  List.filled_by(36, k => {
+    age = fract(time * 1.2 + random(k))
+    throw = vec2(random(k + 100) * 28 - 14, random(k + 200) * -16)
+    base = stage.trunk(site).heart + throw * age + vec2(0, 22 * age * age)
+    Leaf {
+      base,
+      span: direction(F32(k) + age * 12) * 1.5,
+      radius: 0.45 * (1 - age),
+      color: chip_color,
+    }
+  })
+}
