@@ -77,6 +77,10 @@ canvas.carvable { cursor: crosshair; }
 .gauge { height: 0.5em; border-radius: 0.25em; background: rgb(255 255 255 / 0.16); overflow: hidden; }
 .gauge > div { height: 100%; background: var(--faction); }
 
+.toolbar { display: flex; flex-wrap: wrap; align-items: center; gap: 0.5rem 1.5rem; padding: 0.5rem 0.75rem; }
+.toolbar > label { display: flex; align-items: center; gap: 0.5rem; white-space: nowrap; }
+.quorum { min-width: 5.2em; }
+
 /* On a small screen the labels would be too small to read, so they go below the picture. */
 @media (max-width: 760px), (max-height: 440px) {
   main { display: block; height: auto; }

@@ -2,13 +2,24 @@
 import browser
 import gpu
 import graphics
+import widgets/shortcuts { Command }
+import widgets/tooltips { Tooltips }
 import ./page/hand
 import ./page/narration
 import ./page/placards { SitePlacard, SwarmPlacard }
 import ./page/session
+import ./page/toolbar { Toolbar }
 import ./picture/scene { Scene }
 import ./rules/hollow { Site }
 
+type Shortcut = pause | new_swarm
+
+const commands = [
+  Command { id: Shortcut.pause, label: "Pause or play", keys: "p" },
+  Command { id: Shortcut.new_swarm, label: "New swarm", keys: "n" },
+]
+
+var keyboard = shortcuts.Listener()
 var screen: HTMLCanvasElement? = none
 var has_gpu: Bool? = none
 
@@ -43,8 +54,16 @@ task play {
   }
 }
 
+fn press_key(event: KeyEvent) {
+  shortcut = @keyboard.press(event, commands) else return
+  match shortcut {
+    :pause => session.toggle_pause()
+    :new_swarm => session.call_swarm()
+  }
+}
+
 view Page() {
-  <main class="dark">
+  <main class="dark" on.keydown={press_key(event)}>
     <div class="scene">
       <canvas
         role="img"
@@ -64,6 +83,8 @@ view Page() {
         for site in Site.all { <SitePlacard site={site}/> }
       </div>
     </div>
+    <Toolbar/>
+    <Tooltips/>
     if @has_gpu == false {
       <p class="no-gpu">"This page needs a browser that has WebGPU."</p>
     }

@@ -2,10 +2,13 @@
 import ../life/opening
 import ../life/world { World }
 import ../rules/day
+import ../rules/election { Quorum }
 import ../rules/hollow { Hollow, Site }
 import ../rules/hollow { Hollow, Site }
 
 pub var current = first_world()
+pub var speed = 1
+pub var is_paused = false
 var steps_owed = 0.25
 
 // Every visit opens on the same debate, and the swarms after it are left to chance.
@@ -17,12 +20,23 @@ fn first_world() -> World {
 
 // Steps are all the same length. What's left over waits for the next frame.
 pub fn pass_time(seconds: F64) {
-  @steps_owed += min(seconds, 0.25) * day.steps_per_second
+  if @is_paused { return }
+  @steps_owed += seconds * F64(@speed) * day.steps_per_second
   while @steps_owed >= 1 {
     @current.step()
     @steps_owed -= 1
   }
 }
+
+pub fn toggle_pause() { @is_paused = not @is_paused }
+
+pub fn set_speed(times: Int) { @speed = times }
+
+pub fn call_swarm() { @current.call_swarm() }
+
+pub fn set_quorum(quorum: Quorum) { @current.set_quorum(quorum) }
+
+pub fn allow_butting(allows: Bool) { @current.allow_butting(allows) }
 
 pub fn carve(site: Site, shape: Hollow) { @current.carve(site, shape) }
 

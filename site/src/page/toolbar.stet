@@ -1,0 +1,58 @@
+// The controls for time, and for the election's rules.
+import icons { Icon }
+import ./session
+
+pub view Toolbar() {
+  live setup = session.current.setup
+
+  <footer class="toolbar">
+    <div class="row">
+      <button
+        class="icon"
+        aria-label={if session.is_paused { "Play" } else { "Pause" }}
+        data-tip="Pause or play"
+        data-tip-keys="P"
+        on.click={session.toggle_pause()}
+      >
+        <Icon name={if session.is_paused { icons.play } else { icons.pause }}/>
+      </button>
+      <div class="segmented" role="group" aria-label="Speed">
+        for speed in [1, 3, 8] {
+          <button aria-pressed={session.speed == speed} on.click={session.set_speed(speed)}>
+            "{speed}×"
+          </button>
+        }
+      </div>
+    </div>
+    <label data-tip="How many scouts must be inside one hollow at once. A few decide quickly, and many decide well.">
+      <span class="quorum">"Quorum {@setup.quorum}"</span>
+      <input
+        type="range"
+        aria-label="Quorum"
+        min="2"
+        max="40"
+        value={@setup.quorum}
+        on.input={session.set_quorum(value)}
+      />
+    </label>
+    <label data-tip="Scouts butt rival dancers to cut their dances short, which helps to break a tie.">
+      <input
+        type="checkbox"
+        role="switch"
+        checked={@setup.allows_butting}
+        on.change={session.allow_butting(checked)}
+      />
+      "Head-butts"
+    </label>
+    <div class="row end">
+      <button
+        class="primary"
+        data-tip="Start again with the same hollows"
+        data-tip-keys="N"
+        on.click={session.call_swarm()}
+      >
+        "New swarm"
+      </button>
+    </div>
+  </footer>
+}
