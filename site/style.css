@@ -66,13 +66,16 @@ canvas.carvable { cursor: crosshair; }
 
 .placard header { display: flex; justify-content: space-between; align-items: baseline; }
 .placard h2 { font-size: 1.3em; color: var(--faction); }
-.placard strong { font-size: 1.7em; line-height: 1; color: var(--faction); }
+.placard header strong { font-size: 1.7em; line-height: 1; color: var(--faction); }
 .placard.site { left: var(--left); top: 80%; width: 12.3%; translate: -50%; }
 .placard.chosen { box-shadow: 0 0 0 0.2em var(--faction), 0 0 2em var(--faction); }
 .placard.swarm { --faction: var(--honey); left: 3.5%; bottom: 2%; width: 26%; }
 
 .invitation { min-height: 2.1em; line-height: 1.05; opacity: 0.8; }
 .placard > button { min-height: 0; height: 2em; padding: 0; gap: 0.4em; font-size: 0.95em; }
+
+.sliders { display: grid; gap: 0.4rem; }
+.sliders label { grid-template-columns: 5em 1fr; align-items: center; }
 
 .gauge { height: 0.5em; border-radius: 0.25em; background: rgb(255 255 255 / 0.16); overflow: hidden; }
 .gauge > div { height: 100%; background: var(--faction); }

@@ -1,5 +1,6 @@
 // Carving with buttons and sliders, for exact experiments and for the keyboard.
 import icons { Icon }
+import widgets/floating
 import widgets/menus
 import ../life/chisel
 import ../rules/hollow { Hollow, Site, ideal_liters, least_liters, most_liters }
@@ -9,6 +10,7 @@ pub view Workbench(site: Site) {
   if session.current.setup.hollows.get(site) is some(shape) {
     <menus.Popover
       class="reshape"
+      placement={floating.Placement { side: :left, align: :center }}
       popup_label="The {site.name}'s hollow"
       disabled={not session.current.can_carve(site)}
     >
@@ -25,7 +27,7 @@ pub view Workbench(site: Site) {
 }
 
 view Sliders(site: Site, shape: Hollow) {
-  <div class="stack">
+  <div class="sliders">
     <label>
       "Size"
       <input
