@@ -1,9 +1,10 @@
 import shading
-import test_tabs { BrowserTab, css, open_tab, wait }
+import test_tabs { BrowserTab, becomes_true, css, open_tab, wait }
 import ./life/body { Body }
 import ./life/debate { Signal }
 import ./life/world { World }
 import ./picture/factions
+import ./rules/poll
 import ./viewer {
   brightness, color_at, color_of, colors_around, is_blue, is_brown, is_green, look, open_world,
   resembles,
@@ -55,6 +56,14 @@ test "hollows are drawn to size, in just the trees that have them" {
   expect brightness(color_at(tab, 146.5, 57.5)) < 40
   expect brightness(color_at(tab, 146.5, 60.8)) > 60
   expect brightness(color_at(tab, 84.5, 48)) > 60
+}
+
+test "a hollow's rim fills clockwise with its share of a quorum" {
+  set_time_limit(3m)
+  tab = open_world()
+  _ = look_when(tab, now => poll.tally(now.debate.election.scouts, :oak).inside >= 6)
+  expect resembles(color_at(tab, 67.6, 52), factions.color(:oak))
+  expect not resembles(color_at(tab, 63, 60.5), factions.color(:oak))
 }
 
 test "workers hang from the bough, with scouts among them" {
@@ -109,6 +118,33 @@ fn over_meadow(wood: World) -> Body? {
   }
 
   none
+}
+
+test "the swarm flies to the hollow that has its quorum, builds there, and another comes at dawn" {
+  set_time_limit(5m)
+  tab = open_world()
+  tab.click("8×")
+  expect becomes_true(20s, () => tab.is_visible("The whole swarm takes off for the pine."))
+  expect tab.texts(css(".chosen .inside")) == ["20 of 20 at the close"]
+
+  tab.click("1×")
+  wait(6s)
+  look(tab)
+  expect not colors_around(tab, 14, 30, 2).any(is_brown)
+  expect colors_around(tab, 74, 45, 3).count(is_brown) > 10
+
+  wait(17s)
+  look(tab)
+  expect colors_around(tab, 105, 53, 1).all(color => is_brown(color) and color.r > 170)
+  expect brightness(color_at(tab, 20, 34)) < 90
+
+  // A firefly.
+  expect colors_around(tab, 28, 62, 14).any(color => is_green(color) and color.g > 150)
+
+  wait(20s)
+  look(tab)
+  expect tab.texts(css(".undecided")) == ["100 undecided"]
+  expect colors_around(tab, 26, 36, 3).count(is_brown) > 30
 }
 
 test "a browser without WebGPU is told so" {

@@ -1,9 +1,11 @@
 // A hollow, cut open so that the viewer can see the scouts inside.
 import math { tau }
 import shading { Quad, Rgb, Rgba, Vec2, fract, sin, smoothstep, srgb, vec2, white }
+import ../life/journey { Journey }
 import ../life/stage { Cavity }
 import ../life/world { World }
 import ../rules/poll
+import ./evening
 import ./factions
 import ./light { Light }
 import ./pattern { noise }
@@ -14,15 +16,18 @@ const daylight = srgb(0x9fb4c0)
 const rim_width: F32 = 0.75
 
 // The rim takes on the site's color, clockwise, as `turnout` goes from 0 to a quorum at 1.
-pub data Cutaway { cavity: Cavity, color: Rgb, draft: F32, turnout: F32 }
+// As `comb` goes from 0 to 1, a honeycomb grows from the ceiling to the floor.
+pub data Cutaway { cavity: Cavity, color: Rgb, draft: F32, turnout: F32, comb: F32 }
 
 pub fn all_in(world: World) -> List<Cutaway> {
   election = world.debate.election
+  comb = smoothstep(8, 21, Journey.of(world).leaving)
   world.setup.hollows.map((site, hollow) => Cutaway {
     cavity: stage.cavity(site, hollow),
     color: factions.color(site),
     draft: F32(hollow.exposure) / 100,
     turnout: F32(poll.tally(election.scouts, site).inside) / F32(election.quorum),
+    comb: if election.outcome == :chosen(site) { comb } else { 0 },
   })
 }
 
@@ -47,6 +52,11 @@ fn Cutaway.rim(self, offset: Vec2, light: Light) -> Rgb {
 }
 
 fn Cutaway.interior(self, at: Vec2, wall: F32, light: Light) -> Rgb {
+  offset = (at - @cavity.center) / @cavity.radii
+  if wall < 0 and offset.y + offset.x * offset.x * 0.5 < @comb * 2.3 - 1.2 {
+    return evening.comb_color(at, light.time)
+  }
+
   rings = 0.85 + 0.15 * sin(wall * 7 + noise(at) * 3)
   back = heartwood * (rings * (0.25 + 0.75 * smoothstep(0, -2, wall)))
   light.on(back + daylight * (smoothstep(2 + @draft * 8, -1, at.x - @cavity.door.x) * @draft * 0.5))

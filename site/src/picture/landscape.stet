@@ -10,7 +10,7 @@ const hill = srgb(0x6aa574)
 const forest = srgb(0x2f6f58)
 const sunny_grass = srgb(0xb4cc62)
 const deep_grass = srgb(0x3f7d3c)
-const moon_at = vec2(134, 8)
+const moon_at = vec2(34, 30)
 const trunks = Site.all.map(stage.trunk)
 
 pub fn color_at(at: Vec2, light: Light) -> Rgb {
@@ -37,7 +37,7 @@ fn treetops(x: F32) -> F32 {
 // Lays a ridge over what's behind it. Mist gathers at its foot.
 fn ridge(behind: Rgb, color: Rgb, haze: F32, depth: F32, light: Light) -> Rgb {
   misty = light.on(color).mix(light.colors.horizon, haze + smoothstep(0, 16, depth) * 0.25)
-  behind.mix(misty, light.cover(-depth))
+  behind.mix(misty * (1 - light.night * 0.45), light.cover(-depth))
 }
 
 fn sky(at: Vec2, light: Light) -> Rgb {

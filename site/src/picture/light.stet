@@ -39,7 +39,7 @@ pub fn Light.new(world: World, pixel: F32) -> Light {
   night = smoothstep(0.05, -0.25, height)
   Light {
     colors: noon.mix(dusk, smoothstep(0.6, 0.05, height)).mix(midnight, night),
-    sun_at: vec2(40 + 104 * hour / sunset_hour, 52 - height * 46),
+    sun_at: vec2(160 - 138 * hour / sunset_hour, 46 - height * 41),
     night,
     time: world.time(),
     pixel,

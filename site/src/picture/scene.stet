@@ -10,6 +10,7 @@ import ../rules/hollow { Site }
 import ./bee { Bee }
 import ./carving
 import ./cutaway
+import ./evening
 import ./landscape
 import ./leaf { Leaf }
 import ./light { Light }
@@ -54,6 +55,7 @@ pub fn Scene.draw(self, canvas: HTMLCanvasElement, world: World, attention: Atte
     draw_signs(edit pass, world, light)
     draw_bees(edit pass, gpu.Buffer.of(swarm.scouts(world, light)), light)
     draw_sparks(edit pass, world, light)
+    draw_glows(edit pass, world, light)
     if attention.carving is some(site) {
       leaf.draw_all(edit pass, gpu.Buffer.of(carving.chips(site, light.time)), light)
     }
@@ -125,5 +127,14 @@ fn draw_sparks(edit pass: RenderPass, world: World, light: Light) {
     :alpha,
     spark => spark.quad(),
     (pixel, spark) => spark.color_at(pixel.position_2d(), light),
+  )
+}
+
+fn draw_glows(edit pass: RenderPass, world: World, light: Light) {
+  pass.draw_quads(
+    gpu.Buffer.of(evening.glows(world, light)),
+    :add,
+    glow => glow.quad(),
+    (pixel, glow) => glow.color_at(pixel.position_2d()),
   )
 }
