@@ -34,7 +34,10 @@ pub fn World.call_swarm(edit self) {
 pub fn World.step(edit self) {
   @steps += 1
   @day.steps += 1
-  if @phase() != :arriving { @debate.step(is_piping: @phase() is :piping(_)) }
+  if @phase() != :arriving and not @day.is_hushed() {
+    @debate.step(is_piping: @phase() is :piping(_))
+  }
+
   if @debate.election.outcome != :open { @day.steps_since_outcome += 1 }
   if @day.steps_since_outcome >= day.next_dawn_step { @call_swarm() }
 }

@@ -25,6 +25,14 @@ expect phases_of(world_with([:pine]))
 
 expect phases_of(world_with([])) == [:arriving, :debating, :starved]
 
+test "the quorum can still be seen at its hollow a second after it forms" {
+  var world = world_with([:willow])
+  run_until(edit world, :piping(:willow))
+  for _ in 0..60 { world.step() }
+  expect world.debate.bodies.count(body => (body.at - stage.trunk(:willow).heart).length() < 7)
+    >= 20
+}
+
 test "every scout is back on the cluster when it takes off" {
   var world = world_with([:willow])
   run_until(edit world, :flying(:willow))

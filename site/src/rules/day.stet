@@ -7,13 +7,17 @@ pub const steps_per_second = 60
 pub const arrival_steps = 7 * steps_per_second
 
 // These count from the end of the election. Scouts pipe to rouse the cluster before it takes off.
-pub const takeoff_step = 7 * steps_per_second
-pub const settling_step = 21 * steps_per_second
-pub const next_dawn_step = 41 * steps_per_second
+const hush_steps = 90
+pub const takeoff_step = 8 * steps_per_second
+pub const settling_step = 22 * steps_per_second
+pub const next_dawn_step = 42 * steps_per_second
 
 pub type Phase = arriving | debating | piping(Site) | flying(Site) | settled(Site) | starved
 
 pub data Day { steps: Size = 0, steps_since_outcome: Size = 0 }
+
+// The scouts hold still for a moment when it ends, so that the viewer can see who was where.
+pub fn Day.is_hushed(self) -> Bool { 0 < @steps_since_outcome < hush_steps }
 
 pub fn Day.phase(self, outcome: Outcome) -> Phase {
   claim if result is :piping(site) | :flying(site) | :settled(site) { outcome == :chosen(site) }
