@@ -55,6 +55,8 @@ canvas.carvable { cursor: crosshair; }
   text-align: center;
 }
 
+.diary { top: 8%; color: var(--honey); }
+
 .placard {
   display: grid;
   gap: 0.3em;

@@ -4,6 +4,7 @@ import gpu
 import graphics
 import widgets/shortcuts { Command }
 import widgets/tooltips { Tooltips }
+import ./page/diary
 import ./page/hand
 import ./page/narration
 import ./page/placards { SitePlacard, SwarmPlacard }
@@ -79,6 +80,11 @@ view Page() {
       <div class="stage">
         <h1>"The Swarm Holds an Election"</h1>
         <p class="narration" role="status">{narration.describe(session.current)}</p>
+        if hand.followed is some(id) {
+          <p class="narration diary">
+            {diary.describe(id, session.current.debate.election.scouts[id])}
+          </p>
+        }
         <SwarmPlacard/>
         for site in Site.all { <SitePlacard site={site}/> }
       </div>

@@ -177,7 +177,7 @@ fn Debate.heckle(edit self, id: ScoutId, site: Site) {
 }
 
 // The nearest scout within earshot who passes a test.
-fn Debate.nearest(self, at: Vec2, is_wanted: fn(Scout) -> Bool) -> ScoutId? {
+pub fn Debate.nearest(self, at: Vec2, is_wanted: fn(Scout) -> Bool) -> ScoutId? {
   var found: ScoutId? = none, least = earshot
   for id in 0..scout_count {
     distance = (@bodies[id].at - at).length()

@@ -1,14 +1,32 @@
 // What the viewer's pointer is doing on the picture.
 import shading { Vec2, vec2 }
 import ../life/chisel { Chisel }
+import ../life/stage
+import ../picture/lens { Lens }
 import ../picture/scene { Attention }
+import ../rules/election { ScoutId }
 import ./session
 
 var pointing_at: Vec2? = none
 var tool: Chisel? = none
+pub var followed: ScoutId? = none
 
 pub live hovered = chisel.site_at(@pointing_at else Vec2.zero())
-pub live attention = Attention { carving: @tool?.site }
+pub live attention = Attention { carving: @tool?.site, lens: place_lens() }
+
+// The lens stays with the scout who's being followed, or else with a pointer over the cluster.
+fn place_lens() -> Lens? {
+  if @followed is some(id) {
+    return Lens { at: session.current.debate.bodies[id].trail[1], radius: 9 }
+  }
+
+  at = try @pointing_at
+  if is_on_cluster(at) { Lens { at, radius: 14 } } else { none }
+}
+
+fn is_on_cluster(at: Vec2) -> Bool {
+  session.current.phase() == :debating and stage.depth_in_cluster(at) > 0
+}
 
 fn on_stage(event: PointerEvent) -> Vec2 {
   size = vec2(F32(event.width), F32(event.height)).max(vec2(1, 1))
@@ -21,6 +39,8 @@ pub fn press(event: PointerEvent) {
   at = on_stage(event)
   if chisel.site_at(at) is some(site) and session.current.can_carve(site) {
     @tool = Chisel(site, session.current.setup.hollows.get(site), at)
+  } else {
+    @followed = if is_on_cluster(at) { session.current.debate.nearest(at, _ => true) } else { none }
   }
 
   move(event)
@@ -33,6 +53,7 @@ pub fn move(event: PointerEvent) {
 }
 
 pub fn pass_time(seconds: F64) {
+  if session.current.phase() != :debating { @followed = none }
   if edit @tool is some(held) { held.hold(F32(seconds)) }
   cut()
 }

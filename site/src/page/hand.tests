@@ -1,6 +1,6 @@
 import test_tabs { css, wait }
 import ../picture/factions
-import ../viewer { brightness, color_at, look, open_world, point_at, resembles }
+import ../viewer { brightness, color_at, look, open_world, point_at, resembles, twin_after }
 
 with test_tabs
 
@@ -36,4 +36,28 @@ test "buttons and sliders carve, reshape and fill in a hollow" {
   tab.click("40 L, 50% open")
   tab.click("Fill it in")
   expect tab.texts(css(".pine .backing")) == ["0 for"] and tab.is_visible("Carve the pine")
+}
+
+test "a click on a dancer magnifies her and tells her story, until a click elsewhere" {
+  set_time_limit(3m)
+  tab = open_world()
+  tab.click("Pause")
+  debate = twin_after(0s).debate
+  id = debate.election.scouts.find_where(scout => scout.task == :dancing(:willow))
+    else panic("nobody dances for the willow")
+  (at, facing) = (debate.bodies[id].at.to_f64(), debate.bodies[id].facing.to_f64())
+  point_at(tab, at.x, at.y)
+  tab.pointer_down()
+  tab.pointer_up()
+  look(tab)
+  expect tab.has_text(css(".diary"), "Scout {id + 1} is dancing for the willow")
+
+  // Without the lens, her thorax ends about 1 from her middle.
+  thorax = at + facing * 2
+  expect resembles(color_at(tab, thorax.x, thorax.y), factions.color(:willow))
+  expect brightness(color_at(tab, thorax.x, thorax.y)) > 130
+
+  point_at(tab, 48, 66)
+  tab.pointer_down()
+  expect tab.count(css(".diary")) == 0
 }

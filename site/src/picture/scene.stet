@@ -1,7 +1,7 @@
 // Puts the picture together, from far to near.
 import browser
 import gpu
-import graphics { Frame, RenderPass }
+import graphics { Frame, RenderPass, Texture }
 import shading { Camera2d, Quad, Vec2, black, vec2 }
 import ../life/journey { Journey }
 import ../life/stage
@@ -13,6 +13,7 @@ import ./cutaway
 import ./evening
 import ./landscape
 import ./leaf { Leaf }
+import ./lens { Lens }
 import ./light { Light }
 import ./limb { Limb }
 import ./plants { Plants }
@@ -20,7 +21,7 @@ import ./signs
 import ./swarm
 
 // What the viewer is busy with.
-pub data Attention { carving: Site? }
+pub data Attention { carving: Site?, lens: Lens? }
 
 // What never changes is sent to the GPU once.
 pub type Scene { limbs: gpu.Buffer<Limb>, leaves: gpu.Buffer<Leaf>, seats: gpu.Buffer<Vec2> }
@@ -42,24 +43,40 @@ pub fn camera_for(canvas_size: Vec2) -> Camera2d {
 }
 
 pub fn Scene.draw(self, canvas: HTMLCanvasElement, world: World, attention: Attention) {
-  frame = Frame.new(canvas)
+  var frame = Frame.new(canvas)
   camera = camera_for(vec2(F32(frame.width), F32(frame.height)))
   light = Light(world, camera.size.y / F32(frame.height))
-  workers = swarm.workers(@seats, world, light)
+  close_up = attention.lens.map(lens => @magnify(edit frame, lens, world, light))
   frame.render_to_screen(black, (edit pass) => {
     pass.camera = camera
-    @draw_wood(edit pass, light)
-    draw_hollows(edit pass, world, light)
-    draw_core(edit pass, world)
-    draw_bees(edit pass, workers, light)
-    draw_signs(edit pass, world, light)
-    draw_bees(edit pass, gpu.Buffer.of(swarm.scouts(world, light)), light)
-    draw_sparks(edit pass, world, light)
-    draw_glows(edit pass, world, light)
+    @draw_world(edit pass, world, light)
     if attention.carving is some(site) {
       leaf.draw_all(edit pass, gpu.Buffer.of(carving.chips(site, light.time)), light)
     }
+
+    if attention.lens is some(lens) and close_up is some(picture) {
+      draw_lens(edit pass, lens, picture, light)
+    }
   })
+}
+
+fn Scene.magnify(self, edit frame: Frame, lens: Lens, world: World, light: Light) -> Texture {
+  side = (2 * lens.radius / light.pixel).to_int_clamped(1, 2048)
+  frame.render_to_texture(side, side, black.opaque(), (edit pass) => {
+    pass.camera = lens.camera()
+    @draw_world(edit pass, world, Light { ..light, pixel: lens.camera().size.y / F32(side) })
+  })
+}
+
+fn Scene.draw_world(self, edit pass: RenderPass, world: World, light: Light) {
+  @draw_wood(edit pass, light)
+  draw_hollows(edit pass, world, light)
+  draw_core(edit pass, world)
+  draw_bees(edit pass, swarm.workers(@seats, world, light), light)
+  draw_signs(edit pass, world, light)
+  draw_bees(edit pass, gpu.Buffer.of(swarm.scouts(world, light)), light)
+  draw_sparks(edit pass, world, light)
+  draw_glows(edit pass, world, light)
 }
 
 fn Scene.draw_wood(self, edit pass: RenderPass, light: Light) {
@@ -136,5 +153,18 @@ fn draw_glows(edit pass: RenderPass, world: World, light: Light) {
     :add,
     glow => glow.quad(),
     (pixel, glow) => glow.color_at(pixel.position_2d()),
+  )
+}
+
+fn draw_lens(edit pass: RenderPass, lens: Lens, close_up: Texture, light: Light) {
+  pass.draw_quads(
+    gpu.Buffer.of([lens]),
+    :alpha,
+    glass => glass.quad(),
+    (pixel, glass) => glass.color_at(
+      pixel.position_2d(),
+      pixel.sample(close_up, pixel.uv).rgb(),
+      light,
+    ),
   )
 }

@@ -1,0 +1,24 @@
+// A magnifying glass. What's under it is drawn a second time, so it stays sharp.
+import shading { Camera2d, Quad, Rgb, Rgba, Vec2, black, smoothstep, srgb, vec2 }
+import ./light { Light }
+
+const power: F32 = 2.5
+const brass = srgb(0xf0cf88)
+const rim_width: F32 = 0.45
+const shadow_width: F32 = 1.2
+
+pub data Lens { at: Vec2, radius: F32 }
+
+pub fn Lens.quad(self) -> Quad { Quad.square(@at, @radius) }
+
+pub fn Lens.camera(self) -> Camera2d {
+  Camera2d { top_left: @at - @radius / power, size: vec2(2, 2) * (@radius / power) }
+}
+
+// Sets the magnified color in a rim, with a shadow around it.
+pub fn Lens.color_at(self, at: Vec2, magnified: Rgb, light: Light) -> Rgba {
+  outside = (at - @at).length() - @radius + shadow_width
+  glass = brass.mix(magnified, light.cover(outside + rim_width))
+  black.with_alpha(0.5 * smoothstep(shadow_width, 0, outside))
+    .mix(glass.opaque(), light.cover(outside))
+}
