@@ -84,6 +84,7 @@ canvas.carvable { cursor: crosshair; }
 
 .toolbar { display: flex; flex-wrap: wrap; align-items: center; gap: 0.5rem 1.5rem; padding: 0.5rem 0.75rem; }
 .toolbar > label { display: flex; align-items: center; gap: 0.5rem; white-space: nowrap; }
+.toasts { --toasts-inset: 4.5rem 1rem auto auto; }
 .quorum { min-width: 5.2em; }
 
 /* On a small screen the labels would be too small to read, so they go below the picture. */

@@ -3,6 +3,7 @@ import browser
 import gpu
 import graphics
 import widgets/shortcuts { Command }
+import widgets/toasts { ToastList }
 import widgets/tooltips { Tooltips }
 import ./page/diary
 import ./page/hand
@@ -91,6 +92,7 @@ view Page() {
     </div>
     <Toolbar/>
     <Tooltips/>
+    <ToastList/>
     if @has_gpu == false {
       <p class="no-gpu">"This page needs a browser that has WebGPU."</p>
     }

@@ -4,14 +4,15 @@ import ../rules/day { Day, Phase }
 import ../rules/election { Election, Quorum, full_honey }
 import ../rules/hollow { Hollow, Site }
 import ./debate { Debate, step_seconds }
+import ./setup { Setup, wild_hollows }
 
-// What the viewer has chosen. An open election follows each change, and the next starts from it.
-pub data Setup { hollows: Map<Site, Hollow>, quorum: Quorum = 20, allows_butting: Bool = true }
-
+// An open election follows each change to `setup`, and the next starts from it. The wood `is_wild`
+// until the viewer changes a hollow, and while it's wild it has new hollows each morning.
 pub type World {
   pub readonly setup: Setup,
   pub readonly debate: Debate,
   pub readonly day: Day = Day {},
+  is_wild: Bool = true,
   steps: Size = 0,
   pub seed: Int,
 }
@@ -39,7 +40,10 @@ pub fn World.step(edit self) {
   }
 
   if @debate.election.outcome != :open { @day.steps_since_outcome += 1 }
-  if @day.steps_since_outcome >= day.next_dawn_step { @call_swarm() }
+  if @day.steps_since_outcome >= day.next_dawn_step {
+    if @is_wild { @setup.hollows = wild_hollows(@seed) }
+    @call_swarm()
+  }
 }
 
 pub fn World.phase(self) -> Phase {
@@ -69,17 +73,24 @@ pub fn World.hour(self) -> F32 {
 
 // ## What the viewer can do
 
+pub fn World.start_over(edit self, take setup: Setup) {
+  (@setup, @is_wild) = (setup, false)
+  @call_swarm()
+}
+
 // The swarm's chosen home is left alone until the next morning.
 pub fn World.can_carve(self, site: Site) -> Bool { @debate.election.outcome != :chosen(site) }
 
 pub fn World.carve(edit self, site: Site, hollow: Hollow) {
   if not @can_carve(site) { return }
+  @is_wild = false
   @setup.hollows[site] = hollow
   @debate.election.carve(site, hollow)
 }
 
 pub fn World.fill_in(edit self, site: Site) {
   if not @can_carve(site) { return }
+  @is_wild = false
   _ = @setup.hollows.swap_remove(site)
   @debate.election.fill_in(site)
 }

@@ -62,3 +62,15 @@ test "after the vote, changes are for the next swarm, and the chosen home can't 
   expect world.debate.election.hollows == world_with([:oak, :pine]).setup.hollows
   expect world.debate.election.quorum == 40
 }
+
+test "a wild wood changes overnight, and one that the viewer has carved doesn't" {
+  var wild = world_with([:pine]), carved = world_with([])
+  carved.carve(:pine, snug)
+  for phase in [Phase.settled(:pine), :arriving] {
+    run_until(edit wild, phase)
+    run_until(edit carved, phase)
+  }
+
+  expect wild.debate.election.hollows.size >= 3
+  expect carved.debate.election.hollows.keys() == [:pine]
+}

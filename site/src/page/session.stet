@@ -1,5 +1,6 @@
 // The page's state: the world, and how time passes in it.
 import ../life/opening
+import ../life/setup { Lesson }
 import ../life/world { World }
 import ../rules/day
 import ../rules/election { Quorum }
@@ -33,6 +34,8 @@ pub fn toggle_pause() { @is_paused = not @is_paused }
 pub fn set_speed(times: Int) { @speed = times }
 
 pub fn call_swarm() { @current.call_swarm() }
+
+pub fn begin(lesson: Lesson) { @current.start_over(lesson.setup()) }
 
 pub fn set_quorum(quorum: Quorum) { @current.set_quorum(quorum) }
 

@@ -1,5 +1,8 @@
 // The controls for time, and for the election's rules.
 import icons { Icon }
+import widgets/menus
+import widgets/toasts
+import ../life/setup { Lesson }
 import ./session
 
 pub view Toolbar() {
@@ -45,6 +48,7 @@ pub view Toolbar() {
       "Head-butts"
     </label>
     <div class="row end">
+      <Experiments/>
       <button
         class="primary"
         data-tip="Start again with the same hollows"
@@ -55,4 +59,18 @@ pub view Toolbar() {
       </button>
     </div>
   </footer>
+}
+
+view Experiments() {
+  fn begin(lesson: Lesson) {
+    session.begin(lesson)
+    toasts.show(lesson.question, duration: 9s)
+  }
+
+  <menus.Menu>
+    view label() { <Icon name={icons.flask_conical}/>"Experiments" }
+    for lesson in Lesson.all {
+      <menus.MenuItem on.click={begin(lesson)}>{lesson.title}</menus.MenuItem>
+    }
+  </menus.Menu>
 }

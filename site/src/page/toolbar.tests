@@ -1,5 +1,5 @@
 import test_tabs { css, wait }
-import ../viewer { open_world }
+import ../viewer { colors_around, is_brown, look, open_world }
 
 with test_tabs
 
@@ -25,4 +25,18 @@ test "a quorum that's already met ends the election, and a new swarm keeps the v
   tab.click("New swarm")
   expect tab.texts(css(".undecided")) == ["100 undecided"]
   expect tab.texts(css(".oak .inside")) == ["0 of 2 inside"] and not tab.is_checked("Head-butts")
+}
+
+test "in a bare wood the swarm starves, and drops from the bough" {
+  set_time_limit(3m)
+  tab = open_world()
+  tab.click("Experiments")
+  tab.click("A bare wood")
+  expect tab.has_text(css(".toast"), "Every tree is solid.") and tab.count(css(".invitation")) == 5
+
+  tab.click("8×")
+  wait(27s)
+  look(tab)
+  expect tab.is_visible("The honey ran out before 20 scouts met at one hollow.")
+  expect not colors_around(tab, 20, 45, 2).any(is_brown)
 }

@@ -1,0 +1,52 @@
+// What a swarm is offered and the rules that it votes by, with some ready-made experiments.
+import random
+import ../rules/election { Quorum }
+import ../rules/hollow { Hollow, Liters, Percent, Site }
+
+pub data Setup { hollows: Map<Site, Hollow>, quorum: Quorum = 20, allows_butting: Bool = true }
+
+pub fn hollows_of(offers: [(Site, Liters, Percent)]) -> Map<Site, Hollow> {
+  Map.of(offers, ((site, liters, exposure)) => (site, Hollow { liters, exposure }))
+}
+
+// Three or four hollows, such as rot and woodpeckers might leave.
+pub fn wild_hollows(seed: Int) -> Map<Site, Hollow> {
+  var rng = random.new(seed), hollows = Map<Site, Hollow>()
+  count = rng.between(3, 4)
+  for site in rng.sample(Site.all, count) {
+    hollows[site] = Hollow { liters: rng.between(24, 75), exposure: rng.between(0, 45) }
+  }
+
+  hollows
+}
+
+pub table Lesson | title: Str      | question: Str {
+  far_prize      | "The far prize" | "The best hollow is the farthest. Can it overtake the near ones?"
+  hasty_vote     | "A hasty vote"  | "The willow is best, but three scouts make a quorum. Try several swarms."
+  goldilocks     | "Goldilocks"    | "Five sizes, all sheltered. Which will the bees find just right?"
+  deadlock       | "Deadlock"      | "Twin hollows, a high quorum and no head-butts. If it sticks, turn them on."
+  hard_times     | "Hard times"    | "Every hollow is poor. Will hunger make the scouts less choosy in time?"
+  bare_wood      | "A bare wood"   | "Every tree is solid. The swarm has three minutes, and you have the chisel."
+}
+
+pub fn Lesson.setup(self) -> Setup {
+  far_prize = hollows_of([(:oak, 40, 60), (:birch, 22, 10), (:pine, 85, 10), (:willow, 40, 5)])
+  match self {
+    :far_prize => Setup { hollows: far_prize }
+    :hasty_vote => Setup { hollows: far_prize, quorum: 3 }
+    :goldilocks => Setup {
+      hollows: hollows_of([
+        (:oak, 100, 10), (:birch, 12, 10), (:pine, 80, 10), (:cherry, 40, 10), (:willow, 24, 10),
+      ]),
+    }
+    :deadlock => Setup {
+      hollows: hollows_of([(:pine, 40, 5), (:cherry, 40, 5)]),
+      quorum: 35,
+      allows_butting: false,
+    }
+    :hard_times => Setup {
+      hollows: hollows_of([(:oak, 90, 10), (:pine, 40, 65), (:cherry, 22, 5)]),
+    }
+    :bare_wood => Setup { hollows: Map() }
+  }
+}
