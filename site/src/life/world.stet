@@ -3,6 +3,7 @@ import shading { mix, smoothstep }
 import ../rules/day { Day, Phase }
 import ../rules/election { Election, Quorum, full_honey }
 import ../rules/hollow { Hollow, Site }
+import ./chronicle { Chronicle }
 import ./debate { Debate, step_seconds }
 import ./setup { Setup, wild_hollows }
 
@@ -12,6 +13,7 @@ pub type World {
   pub readonly setup: Setup,
   pub readonly debate: Debate,
   pub readonly day: Day = Day {},
+  pub readonly chronicle: Chronicle = Chronicle {},
   is_wild: Bool = true,
   steps: Size = 0,
   pub seed: Int,
@@ -29,6 +31,7 @@ fn open_debate(setup: Setup, seed: Int) -> Debate {
 
 pub fn World.call_swarm(edit self) {
   @seed += 1
+  @chronicle.turn_page()
   (@debate, @day) = (open_debate(@setup, @seed), Day {})
 }
 
@@ -39,6 +42,7 @@ pub fn World.step(edit self) {
     @debate.step(is_piping: @phase() is :piping(_))
   }
 
+  @chronicle.note(@debate)
   if @debate.election.outcome != :open { @day.steps_since_outcome += 1 }
   if @day.steps_since_outcome >= day.next_dawn_step {
     if @is_wild { @setup.hollows = wild_hollows(@seed) }
@@ -98,6 +102,7 @@ pub fn World.fill_in(edit self, site: Site) {
 pub fn World.set_quorum(edit self, quorum: Quorum) {
   @setup.quorum = quorum
   @debate.election.set_quorum(quorum)
+  @chronicle.note(@debate)
 }
 
 pub fn World.allow_butting(edit self, allows: Bool) {

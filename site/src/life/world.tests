@@ -74,3 +74,15 @@ test "a wild wood changes overnight, and one that the viewer has carved doesn't"
   expect wild.debate.election.hollows.size >= 3
   expect carved.debate.election.hollows.keys() == [:pine]
 }
+
+test "each election that ends is recorded once, and one that's abandoned isn't" {
+  var world = world_with([])
+  run_until(edit world, :debating)
+  world.call_swarm()
+  run_until(edit world, :starved)
+  expect world.chronicle.samples.size == 181
+  run_until(edit world, :arriving)
+  expect world.chronicle.results.map(past => (past.number, past.outcome, past.seconds))
+    == [(1, :starved, 180)]
+  expect world.chronicle.samples.is_empty()
+}

@@ -4,6 +4,7 @@ import ../picture/factions
 import ../rules/election { full_honey, scout_count }
 import ../rules/hollow { Site }
 import ../rules/poll
+import ./chart { Chart }
 import ./session
 import ./workbench { Workbench }
 
@@ -46,6 +47,7 @@ pub view SwarmPlacard() {
       <h2>"{scout_count} scouts"</h2>
       <p class="undecided"><strong>"{@undecided}"</strong>" undecided"</p>
     </header>
+    <Chart/>
     <Gauge value={@honey} most={full_honey}/>
     <p class="honey">"{@honey.with_commas()} g of honey left"</p>
   </section>
