@@ -87,6 +87,12 @@ canvas.carvable { cursor: crosshair; }
 .toasts { --toasts-inset: 4.5rem 1rem auto auto; }
 .quorum { min-width: 5.2em; }
 
+dialog { width: 42rem; max-width: calc(100vw - 2rem); }
+.results { max-height: 55dvh; }
+.guide { display: grid; grid-template-columns: auto 1fr; gap: 0.6rem 1rem; }
+.guide dt { font-weight: 600; color: var(--honey); }
+.guide dd { margin: 0; }
+
 /* On a small screen the labels would be too small to read, so they go below the picture. */
 @media (max-width: 760px), (max-height: 440px) {
   main { display: block; height: auto; }

@@ -1,8 +1,11 @@
 // The controls for time, and for the election's rules.
 import icons { Icon }
+import widgets/dialog { Dialog }
 import widgets/menus
 import widgets/toasts
 import ../life/setup { Lesson }
+import ./guide { Guide }
+import ./results { Results }
 import ./session
 
 pub view Toolbar() {
@@ -48,6 +51,8 @@ pub view Toolbar() {
       "Head-butts"
     </label>
     <div class="row end">
+      <DialogButton title="Guide" icon={icons.book_open}><Guide/></DialogButton>
+      <DialogButton title="Results" icon={icons.list_ordered}><Results/></DialogButton>
       <Experiments/>
       <button
         class="primary"
@@ -73,4 +78,17 @@ view Experiments() {
       <menus.MenuItem on.click={begin(lesson)}>{lesson.title}</menus.MenuItem>
     }
   </menus.Menu>
+}
+
+view DialogButton(title: Str, icon: icons.Drawing, children: view()) {
+  var is_open = false
+
+  <button class="ghost" on.click={@is_open = true}><Icon name={icon}/>{title}</button>
+  if @is_open {
+    <Dialog aria-label={title} on.close={@is_open = false}>
+      <h2>{title}</h2>
+      children()
+      <footer><button on.click={@is_open = false}>"Close"</button></footer>
+    </Dialog>
+  }
 }

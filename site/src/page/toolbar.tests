@@ -40,3 +40,21 @@ test "in a bare wood the swarm starves, and drops from the bough" {
   expect tab.is_visible("The honey ran out before 20 scouts met at one hollow.")
   expect not colors_around(tab, 20, 45, 2).any(is_brown)
 }
+
+test "the results list each election, newest first" {
+  set_time_limit(3m)
+  tab = open_world()
+  tab.click("8×")
+  tab.click("Results")
+  expect tab.is_visible("No election has ended yet.")
+  wait(12s)
+  tab.click("Close")
+
+  tab.click("Experiments")
+  tab.click("A bare wood")
+  tab.click("Head-butts")
+  wait(24s)
+  tab.click("Results")
+  expect tab.texts(css(".results td")).join(", ")
+    == "2, 20, Off, None, Starved, 180, 1, 20, On, Pine, The willow was better, 113"
+}

@@ -1,0 +1,31 @@
+// How to read the picture, and what to try.
+
+pub view Guide() {
+  <p>
+    "A swarm has three minutes of honey, and a hundred scouts to find it a home. Nobody is in charge."
+  </p>
+  <dl class="guide">
+    <dt>"Colors"</dt>
+    <dd>
+      "A scout with a white dab is undecided. Once she has inspected a hollow and liked it, she wears its tree's color."
+    </dd>
+    <dt>"Ripples"</dt>
+    <dd>
+      "Each waggle run may send a neighbor to see for herself. A better hollow gets a longer, livelier dance, but every dance is shorter than her last."
+    </dd>
+    <dt>"Sparks"</dt>
+    <dd>"A scout has butted a rival, which ends the rival's dance."</dd>
+    <dt>"Rims"</dt>
+    <dd>
+      "A hollow's rim fills with color as scouts gather in it. When it's full there's a quorum, and the swarm takes off."
+    </dd>
+    <dt>"Carve"</dt>
+    <dd>
+      "Hold a trunk to hollow it out. Drag left or right to open or narrow its door, and up or down to change its size."
+    </dd>
+    <dt>"Look closer"</dt>
+    <dd>
+      "Point at the cluster for a lens. Click a scout to follow her, and the grass to let her go."
+    </dd>
+  </dl>
+}
