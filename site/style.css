@@ -77,7 +77,8 @@ canvas.carvable { cursor: crosshair; }
 .placard > button { min-height: 0; height: 2em; padding: 0; gap: 0.4em; font-size: 0.95em; }
 
 .sliders { display: grid; gap: 0.4rem; }
-.sliders label { grid-template-columns: 5em 1fr; align-items: center; }
+.sliders label { display: flex; justify-content: space-between; align-items: center; }
+.sliders input { width: 72%; }
 
 .gauge { height: 0.5em; border-radius: 0.25em; background: rgb(255 255 255 / 0.16); overflow: hidden; }
 .gauge > div { height: 100%; background: var(--faction); }
@@ -87,7 +88,7 @@ canvas.carvable { cursor: crosshair; }
 .toasts { --toasts-inset: 4.5rem 1rem auto auto; }
 .quorum { min-width: 5.2em; }
 
-dialog { width: 42rem; max-width: calc(100vw - 2rem); }
+dialog { width: 52rem; max-width: calc(100vw - 2rem); }
 .results { max-height: 55dvh; }
 .guide { display: grid; grid-template-columns: auto 1fr; gap: 0.6rem 1rem; }
 .guide dt { font-weight: 600; color: var(--honey); }

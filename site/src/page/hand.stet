@@ -63,5 +63,10 @@ pub fn release() { @tool = none }
 pub fn leave() { (@tool, @pointing_at) = (none, none) }
 
 fn cut() {
-  if @tool is some(held) { session.carve(held.site, held.hollow()) }
+  held = @tool else return
+  if session.current.can_carve(held.site) {
+    session.carve(held.site, held.hollow())
+  } else {
+    release()
+  }
 }

@@ -20,12 +20,12 @@ fn row_for(past: Result) -> Row {
 
 pub view Results() {
   live columns = [
-    column("number", "Swarm", numeric: true),
-    column("quorum", "Quorum", numeric: true),
-    column("butts", "Head-butts"),
-    column("home", "Home"),
-    column("verdict", "Verdict"),
-    column("seconds", "Seconds", numeric: true),
+    column("number", "Swarm", width: 96, numeric: true),
+    column("quorum", "Quorum", width: 104, numeric: true),
+    column("butts", "Head-butts", width: 150),
+    column("home", "Home", width: 96),
+    column("verdict", "Verdict", width: 190),
+    column("seconds", "Seconds", width: 108, numeric: true),
   ]
   live rows = session.current.chronicle.results.map(row_for)
   live table = data_table.table(

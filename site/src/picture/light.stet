@@ -37,9 +37,12 @@ pub fn Light.new(world: World, pixel: F32) -> Light {
   hour = world.hour()
   height = sun_height(hour)
   night = smoothstep(0.05, -0.25, height)
+
+  // The sun goes back to the east in the middle of the night, when its glow can't be seen.
+  since_sunrise = if hour < (1 + sunset_hour) / 2 { hour } else { hour - 1 }
   Light {
     colors: noon.mix(dusk, smoothstep(0.6, 0.05, height)).mix(midnight, night),
-    sun_at: vec2(160 - 138 * hour / sunset_hour, 46 - height * 41),
+    sun_at: vec2(160 - 138 * since_sunrise / sunset_hour, 46 - height * 41),
     night,
     time: world.time(),
     pixel,

@@ -36,7 +36,7 @@ pub fn Scene.new() -> Scene {
 }
 
 // The view from a canvas of this size. It has the whole stage in its middle, and more of the sky
-// and the meadow wherever there's room.
+// and the meadow wherever there's room. style.css places the labels in the same way.
 pub fn camera_for(canvas_size: Vec2) -> Camera2d {
   size = canvas_size * max(stage.size.x / canvas_size.x, stage.size.y / canvas_size.y)
   Camera2d { top_left: (stage.size - size) / 2, size }
@@ -61,7 +61,8 @@ pub fn Scene.draw(self, canvas: HTMLCanvasElement, world: World, attention: Atte
 }
 
 fn Scene.magnify(self, edit frame: Frame, lens: Lens, world: World, light: Light) -> Texture {
-  side = (2 * lens.radius / light.pixel).to_int_clamped(1, 2048)
+  // It has twice the pixels that it needs, since it seldom lines up with the screen's.
+  side = (4 * lens.radius / light.pixel).to_int_clamped(1, 2048)
   frame.render_to_texture(side, side, black.opaque(), (edit pass) => {
     pass.camera = lens.camera()
     @draw_world(edit pass, world, Light { ..light, pixel: lens.camera().size.y / F32(side) })
