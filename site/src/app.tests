@@ -56,6 +56,10 @@ test "hollows are drawn to size, in just the trees that have them" {
   expect brightness(color_at(tab, 146.5, 57.5)) < 40
   expect brightness(color_at(tab, 146.5, 60.8)) > 60
   expect brightness(color_at(tab, 84.5, 48)) > 60
+
+  // The pine's door is wide open, so there's gray daylight where its red bark would be.
+  doorway = color_at(tab, 100, 54.5)
+  expect doorway.b >= doorway.r
 }
 
 test "a hollow's rim fills clockwise with its share of a quorum" {
@@ -128,12 +132,12 @@ test "the swarm flies to the hollow that has its quorum, builds there, and anoth
   expect tab.texts(css(".chosen .inside")) == ["20 of 20 at the close"]
 
   tab.click("1×")
-  wait(6s)
+  wait(9s)
   look(tab)
   expect not colors_around(tab, 14, 30, 2).any(is_brown)
   expect colors_around(tab, 74, 45, 3).count(is_brown) > 10
 
-  wait(17s)
+  wait(14s)
   look(tab)
   expect colors_around(tab, 105, 53, 1).all(color => is_brown(color) and color.r > 170)
   expect brightness(color_at(tab, 20, 34)) < 90
@@ -145,6 +149,17 @@ test "the swarm flies to the hollow that has its quorum, builds there, and anoth
   look(tab)
   expect tab.texts(css(".undecided")) == ["100 undecided"]
   expect colors_around(tab, 26, 36, 3).count(is_brown) > 30
+}
+
+test "the same election goes on after the GPU is lost and found" {
+  set_time_limit(3m)
+  tab = open_world()
+  tab.click("Carve the birch")
+  tab.lose_gpu(missing_for: 1s)
+  wait(3s)
+  look(tab)
+  expect tab.is_visible("20 L, 15% open") and not tab.is_visible("1,515 g of honey left")
+  expect colors_around(tab, 26, 36, 7).any(color => brightness(color) > 200)
 }
 
 test "a browser without WebGPU is told so" {

@@ -37,7 +37,7 @@ pub fn photograph(tab: BrowserTab, name: Str) {
   tab.set_gpu_drawing(false)
 }
 
-fn on_canvas(tab: BrowserTab, x: F64, y: F64) -> (F64, F64) {
+pub fn on_canvas(tab: BrowserTab, x: F64, y: F64) -> (F64, F64) {
   box = tab.bounding_box(css("canvas"))
   scale = min(box.width / 160, box.height / 90)
   (box.width / 2 + (x - 80) * scale, box.height / 2 + (y - 45) * scale)

@@ -86,3 +86,33 @@ test "each election that ends is recorded once, and one that's abandoned isn't" 
     == [(1, :starved, 180)]
   expect world.chronicle.samples.is_empty()
 }
+
+type Meddling =
+  | carve(Site, Hollow)
+  | fill_in(Site)
+  | set_quorum(Quorum)
+  | allow_butting(Bool)
+  | call_swarm
+
+type Meddlings = List<Meddling> where it.size <= 10
+
+test "however the viewer meddles, an open election has the hollows and quorum that are shown" (
+  meddlings: Meddlings,
+) {
+  var world = world_with([:oak, :pine, :willow])
+  for _ in 0..1500 { world.step() }
+  for meddling in meddlings {
+    match meddling {
+      :carve(site, shape) => world.carve(site, shape)
+      :fill_in(site) => world.fill_in(site)
+      :set_quorum(quorum) => world.set_quorum(quorum)
+      :allow_butting(allows) => world.allow_butting(allows)
+      :call_swarm => world.call_swarm()
+    }
+
+    for _ in 0..300 { world.step() }
+    vote = world.debate.election
+    expect vote.outcome != :open
+      or (vote.hollows == world.setup.hollows and vote.quorum == world.setup.quorum)
+  }
+}

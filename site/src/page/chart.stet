@@ -13,6 +13,7 @@ pub view Chart() {
     role="img"
     aria-label="Each hollow's support over time"
   >
+    <text x="0" y="7" font-size="7.5" fill="currentColor" opacity="0.7">"Support over time"</text>
     for site in Site.all {
       (red, green, blue) = factions.channels(site)
       <polyline

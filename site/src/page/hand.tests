@@ -1,6 +1,8 @@
 import test_tabs { css, wait }
 import ../picture/factions
-import ../viewer { brightness, color_at, look, open_world, point_at, resembles, twin_after }
+import ../viewer {
+  brightness, color_at, colors_around, is_brown, look, open_world, point_at, resembles, twin_after,
+}
 
 with test_tabs
 
@@ -12,7 +14,9 @@ test "holding a trunk carves a hollow where its mark was, and dragging opens the
 
   point_at(tab, 86, 60)
   tab.pointer_down()
-  wait(2s)
+  wait(1750ms)
+  look(tab)
+  expect colors_around(tab, 84.5, 47, 2).count(color => color.r > 200) >= 3  // These are chips.
   point_at(tab, 76, 60)
   tab.pointer_up()
   wait(1s)

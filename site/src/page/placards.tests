@@ -18,3 +18,18 @@ test "the placards count the scouts as they are" with test_tabs {
   // The swarm eats 10 g a second, and had been debating for 28.5 seconds before the wait.
   expect tab.texts(css(".honey")) == ["1,215 g of honey left"]
 }
+
+test "each placard stands under its tree, whatever the window's shape" with test_tabs {
+  set_time_limit(3m)
+  tab = open_world()
+  for (width, height) in [(900, 800), (1500, 600)] {
+    tab.resize(width, height)
+    for (placard, x) in [(css(".placard.oak"), 63.0), (css(".placard.willow"), 146.5)] {
+      box = tab.bounding_box(placard)
+      expect (box.x + box.width / 2 - viewer.on_canvas(tab, x, 0).0).abs() < 2
+    }
+  }
+
+  tab.resize(390, 800)
+  expect not tab.overflows_horizontally(css("html"))
+}

@@ -25,6 +25,7 @@ table bark_of(site: Site) -> Bark {
   :willow => Bark { color: srgb(0x958a6e), marks: srgb(0x685f4a), grain: vec2(1.9, 0.1) }
 }
 
+const apple_foot = vec2(-6, 88)
 const apple_leaves = Foliage { shaded: srgb(0x16452c), sunlit: srgb(0x62a442), leaf_length: 5 }
 const dark_grass = srgb(0x2f6b35)
 const pale_grass = srgb(0xa9c85c)
@@ -153,14 +154,7 @@ fn Plants.grow_bough(edit self) {
       tip_radius: 0.9,
       bark,
     },
-    Limb {
-      base: vec2(-6, 88),
-      tip: vec2(-5, -30),
-      base_radius: 9.5,
-      tip_radius: 7,
-      bark,
-      flare: 4,
-    },
+    Limb { base: apple_foot, tip: vec2(-5, -30), base_radius: 9.5, tip_radius: 7, bark, flare: 4 },
   ])
   for k in 0..22 {
     center = vec2(@between(-35, 30), -14 + F32(k))
@@ -177,6 +171,8 @@ fn Plants.grow_meadow(edit self) {
   for k in 0..tufts {
     nearness = F32(k) / F32(tufts)
     (root, height) = (vec2(@between(-30, 190), 67.5 + nearness * 32), 1.2 + nearness * 3.5)
+    is_behind_apple = (root.x - apple_foot.x).abs() < 11 and root.y < apple_foot.y
+    if is_behind_apple { continue }
     @grow_tuft(root, height, nearness + @between(0, 0.6))
     if k % 7 == 0 {
       @grow_flower(root - vec2(0, height * 0.8), height * 0.26, petal_colors[k % 3])

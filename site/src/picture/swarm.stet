@@ -53,7 +53,9 @@ pub fn workers(seats: gpu.Buffer<Vec2>, world: World, light: Light) -> gpu.Buffe
 fn glow_at(at: Vec2, ripples: [Ripple]) -> Rgba {
   var sum = transparent
   for ripple in ripples { sum += ripple.color.opaque() * ripple.strength_at(at) }
-  sum / (0.7 + sum.a)
+
+  // The light levels off, so that backers still stand out in a crowd of their own color.
+  (sum.rgb() / (0.3 + sum.a * 1.35)).with_alpha(sum.a / (0.4 + sum.a))
 }
 
 // A worker hangs head up, and fidgets.

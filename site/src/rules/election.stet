@@ -90,14 +90,14 @@ pub fn Election.eat(edit self, grams: Grams) {
 
 // Makes a hollow or reshapes one. No scout knows of the change until she next goes inside.
 pub fn Election.carve(edit self, site: Site, hollow: Hollow) {
-  claim if @outcome == :open { @hollows.get(site) == hollow } else { identical(self, old self) }
+  claim if old @outcome == :open { @hollows.get(site) == hollow } else { identical(self, old self) }
   claim identical(@scouts, old @scouts)
 
   if @outcome == :open { @hollows[site] = hollow }
 }
 
 pub fn Election.fill_in(edit self, site: Site) {
-  claim if @outcome == :open { not @hollows.has(site) } else { identical(self, old self) }
+  claim if old @outcome == :open { not @hollows.has(site) } else { identical(self, old self) }
 
   if @outcome != :open { return }
   for edit scout in @scouts { scout.forget(site) }
