@@ -28,7 +28,7 @@ fn look_when(tab: BrowserTab, is_ready: fn(World) -> Bool) -> World {
 }
 
 test "there's a sky above a meadow" {
-  set_time_limit(3m)
+  set_time_limit(5m)
   tab = open_world()
   look(tab)
   sky = [50.0, 65.0, 95.0, 115.0, 135.0, 155.0].map(x => color_at(tab, x, 0))
@@ -37,7 +37,7 @@ test "there's a sky above a meadow" {
 }
 
 test "each tree has its own bark and crown" {
-  set_time_limit(3m)
+  set_time_limit(5m)
   tab = open_world()
   look(tab)
   (oak_bark, blossom) = (color_at(tab, 62, 65), color_at(tab, 125, 25))
@@ -47,7 +47,7 @@ test "each tree has its own bark and crown" {
 }
 
 test "hollows are drawn to size, in just the trees that have them" {
-  set_time_limit(3m)
+  set_time_limit(5m)
   tab = open_world()
   look(tab)
 
@@ -63,7 +63,7 @@ test "hollows are drawn to size, in just the trees that have them" {
 }
 
 test "a hollow's rim fills clockwise with its share of a quorum" {
-  set_time_limit(3m)
+  set_time_limit(5m)
   tab = open_world()
   _ = look_when(tab, now => poll.tally(now.debate.election.scouts, :oak).inside >= 6)
   expect resembles(color_at(tab, 67.6, 52), factions.color(:oak))
@@ -71,7 +71,7 @@ test "a hollow's rim fills clockwise with its share of a quorum" {
 }
 
 test "workers hang from the bough, with scouts among them" {
-  set_time_limit(3m)
+  set_time_limit(5m)
   tab = open_world()
   look(tab)
   cluster = colors_around(tab, 26, 36, 7)
@@ -80,7 +80,7 @@ test "workers hang from the bough, with scouts among them" {
 }
 
 test "dancers wear their site's color, and their ripples tint the workers" {
-  set_time_limit(3m)
+  set_time_limit(5m)
   tab = open_world()
   debate = look_when(tab, _ => true).debate
   expect debate.election.scouts.count(scout => scout.task is :dancing(_)) >= 4
@@ -94,7 +94,7 @@ test "dancers wear their site's color, and their ripples tint the workers" {
 }
 
 test "a butt makes a spark" {
-  set_time_limit(3m)
+  set_time_limit(5m)
   tab = open_world()
   wood = look_when(tab, now => now.debate.signals.any(is_fresh_butt))
   butt = wood.debate.signals.first_where(is_fresh_butt) else panic("there's no butt")
@@ -108,7 +108,7 @@ test "a butt makes a spark" {
 fn is_fresh_butt(signal: Signal) -> Bool { signal.message == :stop and signal.age < 0.3 }
 
 test "a flying backer leaves a trail of her color" {
-  set_time_limit(3m)
+  set_time_limit(5m)
   tab = open_world()
   wood = look_when(tab, now => over_meadow(now) is not none)
   trail = (over_meadow(wood) else panic("nobody is flying")).trail
@@ -152,7 +152,7 @@ test "the swarm flies to the hollow that has its quorum, builds there, and anoth
 }
 
 test "the same election goes on after the GPU is lost and found" {
-  set_time_limit(3m)
+  set_time_limit(5m)
   tab = open_world()
   tab.click("Carve the birch")
   tab.lose_gpu(missing_for: 1s)

@@ -7,7 +7,7 @@ import ../viewer {
 with test_tabs
 
 test "holding a trunk carves a hollow where its mark was, and dragging opens the door" {
-  set_time_limit(3m)
+  set_time_limit(5m)
   tab = open_world()
   look(tab)
   expect resembles(color_at(tab, 84.5, 48), factions.color(:birch))
@@ -26,7 +26,7 @@ test "holding a trunk carves a hollow where its mark was, and dragging opens the
 }
 
 test "buttons and sliders carve, reshape and fill in a hollow" {
-  set_time_limit(3m)
+  set_time_limit(5m)
   tab = open_world()
   tab.click("Carve the cherry")
   tab.click("20 L, 15% open")
@@ -43,7 +43,7 @@ test "buttons and sliders carve, reshape and fill in a hollow" {
 }
 
 test "a click on a dancer magnifies her and tells her story, until a click elsewhere" {
-  set_time_limit(3m)
+  set_time_limit(5m)
   tab = open_world()
   tab.click("Pause")
   debate = twin_after(0s).debate

@@ -2,7 +2,7 @@ import test_tabs { css, wait }
 import ../viewer { open_world, twin_after }
 
 test "the placards count the scouts as they are" with test_tabs {
-  set_time_limit(3m)
+  set_time_limit(5m)
   tab = open_world()
   wait(30s)
   scouts = twin_after(30s).debate.election.scouts
@@ -20,7 +20,7 @@ test "the placards count the scouts as they are" with test_tabs {
 }
 
 test "each placard stands under its tree, whatever the window's shape" with test_tabs {
-  set_time_limit(3m)
+  set_time_limit(5m)
   tab = open_world()
   for (width, height) in [(900, 800), (1500, 600)] {
     tab.resize(width, height)

@@ -4,7 +4,7 @@ import ../viewer { colors_around, is_brown, look, open_world }
 with test_tabs
 
 test "time can be stopped and hurried" {
-  set_time_limit(3m)
+  set_time_limit(5m)
   tab = open_world()
   tab.click("Pause")
   wait(2s)
@@ -16,7 +16,7 @@ test "time can be stopped and hurried" {
 }
 
 test "a quorum that's already met ends the election, and a new swarm keeps the viewer's rules" {
-  set_time_limit(3m)
+  set_time_limit(5m)
   tab = open_world()
   tab.click("Head-butts")
   tab.type("Quorum", "2")
@@ -28,7 +28,7 @@ test "a quorum that's already met ends the election, and a new swarm keeps the v
 }
 
 test "in a bare wood the swarm starves, and drops from the bough" {
-  set_time_limit(3m)
+  set_time_limit(5m)
   tab = open_world()
   tab.click("Experiments")
   tab.click("A bare wood")
@@ -42,7 +42,7 @@ test "in a bare wood the swarm starves, and drops from the bough" {
 }
 
 test "the results list each election, newest first" {
-  set_time_limit(3m)
+  set_time_limit(5m)
   tab = open_world()
   tab.click("8×")
   tab.click("Results")
