@@ -32,7 +32,7 @@ The rest is only tested:
 - Only scouts vote. The workers catch the ripples' light, but take no side.
 - A reshaped hollow is still the same site, and its backers find out at their next visit.
 - If the viewer lowers the quorum so that several hollows meet it, the fullest wins, or else the nearest.
-- When an election ends, its tallies stay as they were at that moment. Later changes are for the next swarm, and the chosen hollow can't be touched until that comes. Every swarm finds the hollows empty.
+- When an election ends, its hollows and tallies stay on view as they were at that moment. Later changes wait for the next swarm, as the tree's placard says, and the chosen hollow can't be touched until that comes. Every swarm finds the hollows empty.
 - Every visit opens on the same debate. Until the viewer changes a hollow or picks an experiment, each dawn brings new hollows.
 
 ## The code

@@ -73,7 +73,8 @@ canvas.carvable { cursor: crosshair; }
 .placard.chosen { box-shadow: 0 0 0 0.2em var(--faction), 0 0 2em var(--faction); }
 .placard.swarm { --faction: var(--honey); left: 3.5%; bottom: 2%; width: 26%; }
 
-.invitation { min-height: 2.1em; line-height: 1.05; opacity: 0.8; }
+.invitation, .waiting { min-height: 2.1em; line-height: 1.05; opacity: 0.8; }
+.waiting { font-style: italic; }
 .placard > button { min-height: 0; height: 2em; padding: 0; gap: 0.4em; font-size: 0.95em; }
 
 .sliders { display: grid; gap: 0.4rem; }

@@ -85,6 +85,19 @@ pub fn World.start_over(edit self, take setup: Setup) {
 // The swarm's chosen home is left alone until the next morning.
 pub fn World.can_carve(self, site: Site) -> Bool { @debate.election.outcome != :chosen(site) }
 
+pub type Change = carving(Hollow) | reshaping(Hollow) | filling_in
+
+// The wood on view is always the election's. This is what the viewer has done to a tree since the
+// close, which waits for the next swarm.
+pub fn World.waiting_change(self, site: Site) -> Change? {
+  match (@debate.election.hollows.get(site), @setup.hollows.get(site)) {
+    (none, some(next)) => :carving(next)
+    (some(now), some(next)) if now != next => :reshaping(next)
+    (some(_), none) => :filling_in
+    else => none
+  }
+}
+
 pub fn World.carve(edit self, site: Site, hollow: Hollow) {
   if not @can_carve(site) { return }
   @is_wild = false

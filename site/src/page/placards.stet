@@ -1,5 +1,6 @@
 // The tallies that stand under each tree, and under the swarm.
 import ../life/stage
+import ../life/world { Change }
 import ../picture/factions
 import ../rules/election { full_honey, scout_count }
 import ../rules/hollow { Site }
@@ -12,6 +13,7 @@ pub view SitePlacard(site: Site) {
   live tally = poll.tally(session.current.debate.election.scouts, site)
   live quorum = session.current.debate.election.quorum
   live outcome = session.current.debate.election.outcome
+  live waiting = session.current.waiting_change(site)
 
   (red, green, blue) = factions.channels(site)
 
@@ -25,17 +27,26 @@ pub view SitePlacard(site: Site) {
       <h2>{site.title}</h2>
       <p class="backing"><strong>"{@tally.backing}"</strong>" for"</p>
     </header>
-    if session.current.setup.hollows.has(site) {
+    if session.current.debate.election.hollows.has(site) {
       <Gauge value={@tally.inside} most={@quorum}/>
       <p class="inside">
         "{@tally.inside} of {@quorum} "
         if @outcome == :open { "inside" } else { "at the close" }
       </p>
-    } else {
+    } else if @waiting is none {
       <p class="invitation">"Hold the trunk to hollow it out."</p>
+    }
+    if @waiting is some(change) {
+      <p class="waiting">"To be {verb(change)} for the next swarm."</p>
     }
     <Workbench site={site}/>
   </section>
+}
+
+table verb(change: Change) -> Str {
+  :carving(_)   => "carved"
+  :reshaping(_) => "reshaped"
+  :filling_in   => "filled in"
 }
 
 pub view SwarmPlacard() {

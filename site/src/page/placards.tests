@@ -1,5 +1,5 @@
-import test_tabs { css, wait }
-import ../viewer { open_world, twin_after }
+import test_tabs { becomes_true, css, wait }
+import ../viewer { brightness, color_at, look, open_world, twin_after }
 
 test "the placards count the scouts as they are" with test_tabs {
   set_time_limit(5m)
@@ -32,4 +32,37 @@ test "each placard stands under its tree, whatever the window's shape" with test
 
   tab.resize(390, 800)
   expect not tab.overflows_horizontally(css("html"))
+}
+
+test "after the close, the page shows the finished election, and changes wait" with test_tabs {
+  set_time_limit(5m)
+  tab = open_world()
+  tab.click("8×")
+  expect becomes_true(20s, () => tab.count(css(".chosen")) == 1)
+  tab.click("Pause")
+  tab.click("28 L, 5% open")
+  tab.click("Fill it in")
+  tab.click("Carve the birch")
+  tab.click("75 L, 10% open")
+  tab.type("Size", "10")
+  tab.press("escape")
+  tab.type("Quorum", "7")
+  expect tab.texts(css(".site")) == [
+    "Oak 8 for 4 of 20 at the close To be reshaped for the next swarm. 10 L, 10% open",
+    "Birch 0 for To be carved for the next swarm. 20 L, 15% open",
+    "Pine 33 for 20 of 20 at the close 40 L, 50% open",
+    "Cherry 0 for Hold the trunk to hollow it out. Carve",
+    "Willow 14 for 4 of 20 at the close To be filled in for the next swarm. Carve",
+  ]
+  look(tab)
+  expect brightness(color_at(tab, 146.5, 57.5)) < 40 and brightness(color_at(tab, 85.5, 49)) > 60
+
+  tab.click("New swarm")
+  expect tab.texts(css(".site")) == [
+    "Oak 0 for 0 of 7 inside 10 L, 10% open",
+    "Birch 0 for 0 of 7 inside 20 L, 15% open",
+    "Pine 0 for 0 of 7 inside 40 L, 50% open",
+    "Cherry 0 for Hold the trunk to hollow it out. Carve",
+    "Willow 0 for Hold the trunk to hollow it out. Carve",
+  ]
 }

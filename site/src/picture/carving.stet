@@ -13,7 +13,7 @@ pub data Mark { at: Vec2, color: Rgb }
 
 pub fn marks(world: World) -> List<Mark> {
   Site.all
-    .filter(site => not world.setup.hollows.has(site))
+    .filter(site => not world.debate.election.hollows.has(site))
     .map(site => Mark { at: stage.trunk(site).heart, color: factions.color(site) })
 }
 

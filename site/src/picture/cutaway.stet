@@ -22,7 +22,7 @@ pub data Cutaway { cavity: Cavity, color: Rgb, draft: F32, turnout: F32, comb: F
 pub fn all_in(world: World) -> List<Cutaway> {
   election = world.debate.election
   comb = smoothstep(8, 21, Journey.of(world).leaving)
-  world.setup.hollows.map((site, hollow) => Cutaway {
+  election.hollows.map((site, hollow) => Cutaway {
     cavity: stage.cavity(site, hollow),
     color: factions.color(site),
     draft: F32(hollow.exposure) / 100,
