@@ -1,5 +1,5 @@
 import test_tabs { becomes_true, css, wait }
-import ../viewer { brightness, color_at, look, open_world, twin_after }
+import ../viewer { brightness, color_at, look, open_world, resembles, twin_after }
 
 test "the placards count the scouts as they are" with test_tabs {
   set_time_limit(5m)
@@ -56,6 +56,7 @@ test "after the close, the page shows the finished election, and changes wait" w
   ]
   look(tab)
   expect brightness(color_at(tab, 146.5, 57.5)) < 40 and brightness(color_at(tab, 85.5, 49)) > 60
+  expect resembles(color_at(tab, 87.15, 48.25), factions.color(:birch))  // This is its outline.
 
   tab.click("New swarm")
   expect tab.texts(css(".site")) == [

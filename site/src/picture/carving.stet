@@ -1,8 +1,10 @@
-// The chalk marks that invite the viewer to carve, and the chips that fly when they do.
+// The chalk marks that invite the viewer to carve, the chips that fly when they do, and the
+// outlines of hollows that wait for the next swarm.
 import shading { Quad, Rgb, Rgba, Vec2, direction, fract, random, sin, smoothstep, srgb, vec2 }
-import ../life/stage
+import ../life/stage { Cavity }
 import ../life/world { World }
 import ../rules/hollow { Site }
+import ./cutaway { distance_to_ellipse }
 import ./factions
 import ./leaf { Leaf }
 import ./light { Light }
@@ -13,7 +15,9 @@ pub data Mark { at: Vec2, color: Rgb }
 
 pub fn marks(world: World) -> List<Mark> {
   Site.all
-    .filter(site => not world.debate.election.hollows.has(site))
+    .filter(
+      site => not world.debate.election.hollows.has(site) and world.waiting_change(site) is none
+    )
     .map(site => Mark { at: stage.trunk(site).heart, color: factions.color(site) })
 }
 
@@ -26,6 +30,29 @@ pub fn Mark.color_at(self, at: Vec2, light: Light) -> Rgba {
   ring = light.cover((offset.length() - 3).abs() - 0.22) * dashes
   arms = max(min(offset.x.abs(), offset.y.abs()) - 0.28, offset.max_abs_component() - 1.4)
   light.on(@color).with_alpha(max(ring, light.cover(arms)))
+}
+
+pub data Outline { cavity: Cavity, color: Rgb }
+
+pub fn outlines(world: World) -> List<Outline> {
+  Site.all.filter_map(site => match try world.waiting_change(site) {
+    :carving(next) | :reshaping(next) => Outline {
+      cavity: stage.cavity(site, next),
+      color: factions.color(site),
+    }
+    :filling_in => none
+  })
+}
+
+pub fn Outline.quad(self) -> Quad { Quad.square(@cavity.center, 10) }
+
+// Dashes for the wall, and a bar for the door. It ignores the light, so that it shows at night.
+pub fn Outline.color_at(self, at: Vec2, light: Light) -> Rgba {
+  (offset, from_door) = (at - @cavity.center + 0.0001, (at - @cavity.door).abs())
+  dashes = smoothstep(-0.6, -0.3, sin(offset.y.atan2(offset.x) * 16))
+  wall = light.cover(distance_to_ellipse(offset, @cavity.radii).abs() - 0.3) * dashes
+  door = light.cover(max(from_door.x - 0.3, from_door.y - @cavity.door_radius))
+  @color.with_alpha(max(wall, door))
 }
 
 // A chip has the shape of a leaf, so it's drawn as one.

@@ -72,7 +72,7 @@ fn Cutaway.wind(self, at: Vec2, light: Light) -> F32 {
 }
 
 // This is exact at the edge, which is where it matters.
-fn distance_to_ellipse(offset: Vec2, radii: Vec2) -> F32 {
+pub fn distance_to_ellipse(offset: Vec2, radii: Vec2) -> F32 {
   scaled = offset / radii + 0.0001
   (scaled.length() - 1) * scaled.length() / max((scaled / radii).length(), 0.00001)
 }

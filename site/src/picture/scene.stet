@@ -104,6 +104,12 @@ fn draw_hollows(edit pass: RenderPass, world: World, light: Light) {
     hollow => hollow.quad(),
     (pixel, hollow) => hollow.color_at(pixel.position_2d(), light),
   )
+  pass.draw_quads(
+    gpu.Buffer.of(carving.outlines(world)),
+    :alpha,
+    outline => outline.quad(),
+    (pixel, outline) => outline.color_at(pixel.position_2d(), light),
+  )
 }
 
 fn draw_core(edit pass: RenderPass, world: World) {
