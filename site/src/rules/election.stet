@@ -32,8 +32,17 @@ pub type Election {
   claim every scout in @scouts {
     every site: Site { @hollows.has(site) or not scout.is_involved_with(site) }
   }
+  // These cover any method that's added later, too.
+  claim every method { @honey <= old @honey }
+  claim every method {
+    if old @outcome != :open { identical(self, old self) }
+  }
 
 pub fn Election.new(take hollows: Map<Site, Hollow>, quorum: Quorum) -> Election {
+  claim identical(result.hollows, hollows) and result.quorum == quorum
+  claim result.outcome == :open and result.honey == full_honey
+  claim every scout in result.scouts { scout.task == :resting and scout.inspected.is_empty() }
+
   Election { scouts: List.filled(scout_count, Scout()), hollows, quorum }
 }
 
@@ -52,6 +61,7 @@ fn count_inside(scouts: [Scout], site: Site) -> Int {
 // Has one scout make a move. If that completes a quorum, the election is over.
 pub fn Election.act(edit self, id: ScoutId, move: Move) {
   claim if old @outcome != :open { identical(self, old self) }
+  claim identical(@hollows, old @hollows) and @quorum == old @quorum and @honey == old @honey
   claim every other in 0..scout_count {
     other == id or identical(@scouts[other], (old @scouts)[other])
   }
@@ -67,6 +77,14 @@ pub fn Election.act(edit self, id: ScoutId, move: Move) {
 // A lower quorum may already be met at several hollows. The fullest wins, or else the nearest.
 pub fn Election.set_quorum(edit self, quorum: Quorum) {
   claim if old @outcome == :open { @quorum == quorum } else { identical(self, old self) }
+  claim identical(@scouts, old @scouts) and identical(@hollows, old @hollows)
+  claim @honey == old @honey
+  claim if old @outcome == :open and @outcome is :chosen(winner) {
+    every other: Site {
+      lead = count_inside(@scouts, winner) - count_inside(@scouts, other)
+      lead > 0 or (lead == 0 and Int(winner) <= Int(other))
+    }
+  }
 
   if @outcome != :open { return }
   @quorum = quorum
@@ -83,6 +101,9 @@ pub fn Election.eat(edit self, grams: Grams) {
     identical(self, old self)
   }
 
+  claim identical(@scouts, old @scouts) and identical(@hollows, old @hollows)
+  claim @quorum == old @quorum
+
   if @outcome != :open { return }
   @honey = max(@honey - grams, 0)
   if @honey == 0 { @outcome = :starved }
@@ -91,13 +112,27 @@ pub fn Election.eat(edit self, grams: Grams) {
 // Makes a hollow or reshapes one. No scout knows of the change until she next goes inside.
 pub fn Election.carve(edit self, site: Site, hollow: Hollow) {
   claim if old @outcome == :open { @hollows.get(site) == hollow } else { identical(self, old self) }
+  claim every other: Site {
+    other == site or @hollows.get(other) == (old @hollows).get(other)
+  }
+
   claim identical(@scouts, old @scouts)
+  claim @quorum == old @quorum and @honey == old @honey and @outcome == old @outcome
 
   if @outcome == :open { @hollows[site] = hollow }
 }
 
 pub fn Election.fill_in(edit self, site: Site) {
   claim if old @outcome == :open { not @hollows.has(site) } else { identical(self, old self) }
+  claim every other: Site {
+    other == site or @hollows.get(other) == (old @hollows).get(other)
+  }
+
+  claim if old @outcome == :open {
+    every id in 0..scout_count { @scouts[id].keeps_all_but(site, (old @scouts)[id]) }
+  }
+
+  claim @quorum == old @quorum and @honey == old @honey and @outcome == old @outcome
 
   if @outcome != :open { return }
   for edit scout in @scouts { scout.forget(site) }

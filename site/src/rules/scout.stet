@@ -120,12 +120,26 @@ pub fn Scout.is_involved_with(self, site: Site) -> Bool {
 // A hollow that's carved where one was filled in is a new site, which she hasn't inspected.
 pub fn Scout.forget(edit self, site: Site) {
   claim not @is_involved_with(site)
-  claim every other in @inspected { (old @inspected).has(other) }
   claim @task == old @task or @task == :resting or @task == :flying_home
-  claim if old @backs != site { @backs == old @backs and @zeal == old @zeal }
+  claim @keeps_all_but(site, old self)
 
   if @task == :watching(site) or @task == :dancing(site) { @rest() }
   if @task == :flying_to(site) or @task == :inspecting(site) { @task = :flying_home }
   if @backs == site { @cool_to(0) }
   @inspected.swap_remove(site)
+}
+
+// She knows, backs and does all that she did before, apart from what had to do with this site.
+pub spec fn Scout.keeps_all_but(self, site: Site, before: Scout) -> Bool {
+  was_busy_with_it =
+    before.task is :watching(at) | :flying_to(at) | :inspecting(at) | :dancing(at) and at == site
+  (every other: Site {
+    other == site or @inspected.has(other) == before.inspected.has(other)
+  })
+    and (if before.backs == site {
+      @backs is none
+    } else {
+      @backs == before.backs and @zeal == before.zeal
+    })
+    and (was_busy_with_it or (@task == before.task and @runs_left == before.runs_left))
 }
