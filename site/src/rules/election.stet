@@ -35,6 +35,9 @@ pub type Election {
   // These cover any method that's added later, too.
   claim every method { @honey <= old @honey }
   claim every method {
+    every id in 0..scout_count { @scouts[id].follows_from((old @scouts)[id]) }
+  }
+  claim every method {
     if old @outcome != :open { identical(self, old self) }
   }
 
@@ -48,6 +51,11 @@ pub fn Election.new(take hollows: Map<Site, Hollow>, quorum: Quorum) -> Election
 
 // The best hollow on offer, if it's better than the one at this site.
 pub fn Election.better_than(self, site: Site) -> Site? {
+  claim (result is none) == every other: Site { @quality_at(other) <= @quality_at(site) }
+  claim if result is some(best) {
+    @hollows.has(best) and every other: Site { @quality_at(other) <= @quality_at(best) }
+  }
+
   best = try Site.all.max_by(other => @quality_at(other))
   if @quality_at(best) > @quality_at(site) { best } else { none }
 }
@@ -55,6 +63,9 @@ pub fn Election.better_than(self, site: Site) -> Site? {
 pub fn Election.quality_at(self, site: Site) -> Percent { @hollows.get(site)?.quality() else 0 }
 
 fn count_inside(scouts: [Scout], site: Site) -> Int {
+  // The claims above count with this too, so it needs its own.
+  claim result == scouts.count(scout => scout.task == :inspecting(site))
+
   scouts.count(scout => scout.task == :inspecting(site))
 }
 

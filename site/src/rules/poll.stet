@@ -6,6 +6,7 @@ pub data Tally { backing: Size, dancing: Size, inside: Size }
 
 pub fn tally(scouts: [Scout], site: Site) -> Tally {
   claim result.backing == scouts.count(scout => scout.backs == site)
+  claim result.dancing == scouts.count(scout => scout.task == :dancing(site))
   claim result.inside == scouts.count(scout => scout.task == :inspecting(site))
 
   // No site is credited with more support than it has had inspectors.

@@ -48,15 +48,40 @@ pub fn Scout.new() -> Scout {
   Scout {}
 }
 
-// Makes a move, unless it doesn't follow from what she's doing.
-pub fn Scout.act(edit self, move: Move) {
-  // She learns of a hollow only from inside it, and gets inside only by flying there.
-  claim every site in @inspected { (old @inspected).has(site) or old @task == :inspecting(site) }
-  claim if @task is :inspecting(site) { old @task == @task or old @task == :flying_to(site) }
+// What any one change may do to a scout.
+pub spec fn Scout.follows_from(self, before: Scout) -> Bool {
+  learns_inside = every site in @inspected {
+    before.inspected.has(site) or before.task == :inspecting(site)
+  }
+
+  flies_there = every site: Site {
+    @task != :inspecting(site) or before.task == @task or before.task == :flying_to(site)
+  }
 
   // She has to give up one site before she can back another, and until then her zeal only fades.
-  claim if old @backs is not none {
-    (@backs is none or @backs == old @backs) and @zeal <= old @zeal
+  // To take one up, even one that she knows, she has to be inside it.
+  backs_fairly = match (before.backs, @backs) {
+    (some(was), some(now)) => now == was and @zeal <= before.zeal
+    (none, some(now)) => before.task == :inspecting(now)
+    (_, none) => true
+  }
+
+  learns_inside and flies_there and backs_fairly
+}
+
+// Makes a move, unless it doesn't follow from what she's doing.
+pub fn Scout.act(edit self, move: Move) {
+  claim @follows_from(old self)
+  claim every site in old @inspected { @inspected.has(site) }
+
+  // A scout who refused every move would keep the other rules.
+  claim if old @task is :flying_to(site) and move == :enter { @task == :inspecting(site) }
+  claim if old @backs is none and old @task is :inspecting(site) and move is :judge(appeal) {
+    (@backs == site) == (appeal >= least_appeal)
+  }
+
+  claim if old @backs is some(site) and old @task == :flying_home and move == :land {
+    @task == :dancing(site)
   }
 
   claim if old @backs is not none and old @task is :inspecting(_) and move is :judge(_) {
