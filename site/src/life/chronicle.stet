@@ -1,6 +1,6 @@
 // The record of how support rose and fell in this election, and of how each election ended.
 import ../rules/day { steps_per_second }
-import ../rules/election { Outcome }
+import ../rules/election { Election, Outcome }
 import ../rules/hollow { Site }
 import ../rules/poll
 import ./debate { Debate }
@@ -9,6 +9,12 @@ const most_results = 100
 
 // `backing` has the tallies in the order of Site.all.
 pub data Sample { backing: List<Size> }
+
+pub spec fn Sample.matches(self, vote: Election) -> Bool {
+  every site: Site {
+    @backing.get(Int(site)) == vote.scouts.count(scout => scout.backs == site)
+  }
+}
 
 // `missed` is the best hollow, if the swarm chose a worse one.
 pub data Result {
@@ -30,6 +36,24 @@ pub data Chronicle {
 pub fn Chronicle.turn_page(edit self) { (@samples, @is_closed) = ([], false) }
 
 pub fn Chronicle.note(edit self, debate: Debate) {
+  spec has_ended = debate.election.outcome != :open
+  spec is_due =
+    not old @is_closed and (has_ended or old @samples.size <= debate.steps / steps_per_second)
+  claim @is_closed == (old @is_closed or has_ended)
+
+  // It adds a true count of the backers when one is due, and never rewrites an earlier one.
+  claim @samples.size == old @samples.size + if is_due { 1 } else { 0 }
+  claim every second in 0..old @samples.size { identical(@samples[second], (old @samples)[second]) }
+  claim if is_due { @samples[@samples.size - 1].matches(debate.election) }
+
+  claim if is_due and has_ended {
+    @results.last() is some(last)
+      and last.outcome == debate.election.outcome
+      and last.quorum == debate.election.quorum
+  } else {
+    identical(@results, old @results)
+  }
+
   if @is_closed { return }
   vote = debate.election
   seconds = debate.steps / steps_per_second

@@ -87,6 +87,18 @@ test "each election that ends is recorded once, and one that's abandoned isn't" 
   expect world.chronicle.samples.is_empty()
 }
 
+test "the chronicle keeps the latest hundred results" {
+  var world = world_with([])
+  run_until(edit world, :starved)
+  var record = Chronicle {}
+  for _ in 0..102 {
+    record.turn_page()
+    record.note(world.debate)
+  }
+
+  expect record.results.map(past => past.number) == List.filled_by(100, k => k + 3)
+}
+
 type Meddling =
   | carve(Site, Hollow)
   | fill_in(Site)

@@ -67,3 +67,23 @@ test "after the close, the page shows the finished election, and changes wait" w
     "Willow 0 for Hold the trunk to hollow it out. Carve",
   ]
 }
+
+test "the chart has each hollow's backers at each second" with test_tabs {
+  set_time_limit(5m)
+  tab = open_world()
+  wait(5s)
+  samples = twin_after(5s).chronicle.samples
+  peak = samples.flat_map(sample => sample.backing).max() else panic("there are no samples")
+  expect samples.size == 34
+  for site in [Site.oak, :pine, :willow] {
+    points = tab.attribute(css("polyline.{site.name}"), "points") else panic("there's no line")
+
+    // The chart is 44 high, with y running down.
+    plotted = points.words().list().map(point => {
+      y = point.cut(',').1?.to_float() else panic("a point has no height")
+      ((1 - y / 44) * F64(max(peak, 15))).round()
+    })
+
+    expect plotted == samples.map(sample => F64(sample.backing[Int(site)]))
+  }
+}
