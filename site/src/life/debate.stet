@@ -12,7 +12,7 @@ import ./stage
 pub const step_seconds: F32 = 1 / F32(steps_per_second)
 pub const signal_seconds: F32 = 2.2
 
-const steps_per_gram = 6
+pub const steps_per_gram = 6
 
 // How far a dance carries across the cluster, and how near a searcher must come to notice a door.
 pub const earshot: F32 = 10
@@ -65,6 +65,14 @@ fn shift_seat(edit body: Body, edit rng: Rng) {
 }
 
 pub fn Debate.step(edit self, is_piping: Bool = false) {
+  claim identical(@election.hollows, old @election.hollows)
+  claim @election.quorum == old @election.quorum and @allows_butting == old @allows_butting
+  claim if old @election.outcome != :open { identical(@election, old @election) }
+  claim if @election.outcome == :open {
+    meal = if @steps % steps_per_gram == 0 { 1 } else { 0 }
+    @steps == old @steps + 1 and @election.honey == old @election.honey - meal
+  }
+
   for edit body in @bodies { body.pull_trail(step_seconds) }
   for edit signal in @signals { signal.age += step_seconds }
   @signals.retain(signal => signal.age < signal_seconds)

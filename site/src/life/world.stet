@@ -4,7 +4,7 @@ import ../rules/day { Day, Phase }
 import ../rules/election { Election, Quorum, full_honey }
 import ../rules/hollow { Hollow, Site }
 import ./chronicle { Chronicle }
-import ./debate { Debate, step_seconds }
+import ./debate { Debate, step_seconds, steps_per_gram }
 import ./setup { Setup, wild_hollows }
 
 // An open election follows each change to `setup`, and the next starts from it. The wood `is_wild`
@@ -18,6 +18,31 @@ pub type World {
   steps: Size = 0,
   pub seed: Int,
 }
+  claim if @debate.election.outcome == :open {
+    @debate.election.quorum == @setup.quorum
+      and @debate.allows_butting == @setup.allows_butting
+      and every site: Site {
+        @debate.election.hollows.get(site) == @setup.hollows.get(site)
+      }
+  }
+  // Whatever the viewer does, a swarm chooses or starves within three minutes of its arrival.
+  claim if @debate.election.outcome == :open {
+    @day.steps < day.arrival_steps + 180 * day.steps_per_second
+  }
+  // That's because the honey keeps time with the day. The countdown to takeoff waits for the close.
+  claim if @debate.election.outcome == :open {
+    @debate.steps == max(@day.steps + 1 - day.arrival_steps, 0)
+      and @debate.election.honey == full_honey - @debate.steps / steps_per_gram
+      and @day.steps_since_outcome == 0
+  }
+  // The chart has a sample for each second of this debate, and ends on the final tallies.
+  claim @chronicle.is_closed == (@debate.election.outcome != :open)
+  claim if @chronicle.is_closed {
+    @chronicle.samples.last() is some(last) and last.matches(@debate.election)
+  } else {
+    @chronicle.samples.size == @debate.steps / day.steps_per_second + 1
+      or (@day.steps == 0 and @chronicle.samples.is_empty())
+  }
 
 pub fn World.new(take setup: Setup, seed: Int) -> World {
   World { debate: open_debate(setup, seed), setup, seed }
@@ -30,23 +55,39 @@ fn open_debate(setup: Setup, seed: Int) -> Debate {
 }
 
 pub fn World.call_swarm(edit self) {
+  claim identical(@setup, old @setup) and identical(@chronicle.results, old @chronicle.results)
+  claim @debate.election.outcome == :open and @debate.election.honey == full_honey
+  claim every scout in @debate.election.scouts { scout.inspected.is_empty() }
+
+  @begin_day(@setup)
+}
+
+fn World.begin_day(edit self, take setup: Setup) {
   @seed += 1
+  @setup = setup
   @chronicle.turn_page()
   (@debate, @day) = (open_debate(@setup, @seed), Day {})
 }
 
 pub fn World.step(edit self) {
+  // Only the dawn after its close replaces an election.
+  claim if old @debate.election.outcome == :open {
+    @day.steps == old @day.steps + 1 and identical(@setup, old @setup)
+  } else if old @day.steps_since_outcome + 1 < day.next_dawn_step {
+    identical(@debate.election, old @debate.election)
+  }
+
+  claim if not old @is_wild { identical(@setup, old @setup) and not @is_wild }
+
   @steps += 1
   @day.steps += 1
-  if @phase() != :arriving and not @day.is_hushed() {
-    @debate.step(is_piping: @phase() is :piping(_))
-  }
+  phase = @day.phase(@debate.election.outcome)
+  if phase != :arriving and not @day.is_hushed() { @debate.step(is_piping: phase is :piping(_)) }
 
   @chronicle.note(@debate)
   if @debate.election.outcome != :open { @day.steps_since_outcome += 1 }
   if @day.steps_since_outcome >= day.next_dawn_step {
-    if @is_wild { @setup.hollows = wild_hollows(@seed) }
-    @call_swarm()
+    @begin_day(if @is_wild { Setup { ..@setup, hollows: wild_hollows(@seed) } } else { @setup })
   }
 }
 
@@ -77,9 +118,28 @@ pub fn World.hour(self) -> F32 {
 
 // ## What the viewer can do
 
+// It's the same swarm at the same moment, and an election that had closed is untouched.
+spec fn World.keeps_swarm_of(self, before: World) -> Bool {
+  @day == before.day
+    and @debate.election.honey == before.debate.election.honey
+    and (before.debate.election.outcome == :open
+      or identical(@debate.election, before.debate.election))
+}
+
+// The offer at this tree is now `wanted`, unless it's the chosen home, and the others are as they
+// were.
+spec fn World.offers(self, site: Site, wanted: Hollow?, before: World) -> Bool {
+  every tree: Site {
+    is_changed = tree == site and before.debate.election.outcome != :chosen(site)
+    @setup.hollows.get(tree) == if is_changed { wanted } else { before.setup.hollows.get(tree) }
+  }
+}
+
 pub fn World.start_over(edit self, take setup: Setup) {
-  (@setup, @is_wild) = (setup, false)
-  @call_swarm()
+  claim identical(@setup, setup) and @debate.election.outcome == :open
+
+  @is_wild = false
+  @begin_day(setup)
 }
 
 // The swarm's chosen home is left alone until the next morning.
@@ -99,6 +159,10 @@ pub fn World.waiting_change(self, site: Site) -> Change? {
 }
 
 pub fn World.carve(edit self, site: Site, hollow: Hollow) {
+  claim @offers(site, hollow, old self) and @setup.quorum == old @setup.quorum
+  claim @keeps_swarm_of(old self)
+    and identical(@debate.election.scouts, old @debate.election.scouts)
+
   if not @can_carve(site) { return }
   @is_wild = false
   @setup.hollows[site] = hollow
@@ -106,6 +170,14 @@ pub fn World.carve(edit self, site: Site, hollow: Hollow) {
 }
 
 pub fn World.fill_in(edit self, site: Site) {
+  claim @offers(site, none, old self) and @setup.quorum == old @setup.quorum
+  claim @keeps_swarm_of(old self)
+  claim if old @debate.election.outcome == :open {
+    every id, scout in @debate.election.scouts {
+      scout.keeps_all_but(site, (old @debate.election.scouts)[id])
+    }
+  }
+
   if not @can_carve(site) { return }
   @is_wild = false
   _ = @setup.hollows.swap_remove(site)
@@ -113,11 +185,18 @@ pub fn World.fill_in(edit self, site: Site) {
 }
 
 pub fn World.set_quorum(edit self, quorum: Quorum) {
+  claim identical(@setup, Setup { ..old @setup, quorum })
+  claim @keeps_swarm_of(old self)
+    and identical(@debate.election.scouts, old @debate.election.scouts)
+
   @setup.quorum = quorum
   @debate.election.set_quorum(quorum)
   @chronicle.note(@debate)
 }
 
 pub fn World.allow_butting(edit self, allows: Bool) {
+  claim identical(@setup, Setup { ..old @setup, allows_butting: allows })
+  claim @keeps_swarm_of(old self) and identical(@debate.election, old @debate.election)
+
   (@setup.allows_butting, @debate.allows_butting) = (allows, allows)
 }
