@@ -1,4 +1,5 @@
 import ../rules/election { Outcome, Quorum }
+import ./meddler { Script, busy_script }
 
 const excellent = Hollow { liters: 40, exposure: 10 }
 const fair = Hollow { liters: 40, exposure: 55 }
@@ -66,4 +67,33 @@ test "every dancer has been seen in her hollow, and those counted inside are the
       }
     }
   }
+}
+
+// The same, where a visit only counts if this swarm made it since the tree was last solid.
+fn expect_bodies_to_follow(script: Script, seed: Int) {
+  var seen_in = Set<(Int, Site)>()
+  meddler.watch(script, seed, wood => {
+    vote = wood.debate.election
+    seen_in.retain(((_, site)) => wood.day.steps > 0 and vote.hollows.has(site))
+    if vote.outcome != :open and wood.day.steps_since_outcome > steps_per_second { return }
+    for id, body in wood.debate.bodies {
+      if vote.scouts[id].task is :inspecting(site) {
+        // The largest hollow is 19 high.
+        from_heart = (body.at - stage.trunk(site).heart).abs()
+        expect from_heart.x < stage.trunk(site).radius + 0.6 and from_heart.y < 9.5
+        if from_heart.length() < 1 { seen_in.add((id, site)) }
+      }
+
+      if vote.scouts[id].backs is some(site) { expect seen_in.has((id, site)) }
+    }
+  })
+}
+
+test "the bodies follow the election through a busy viewer's changes" {
+  expect_bodies_to_follow(busy_script, each(0..10))
+}
+
+test "the bodies follow the election, however the viewer meddles" (script: Script, seed: u8) {
+  set_time_limit(2m)
+  expect_bodies_to_follow(script, seed)
 }

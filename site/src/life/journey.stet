@@ -45,6 +45,9 @@ pub fn Journey.carry(self, home: Pose, seed: Int) -> Pose {
   if arrival < 1 { return fly(offstage, home.at, saturate(arrival), seed) }
 
   drop = max(@starving - lag * 16, 0).powi(2) * 14
+  if drop == 0 { return home }
+
+  // She has starved, and is lost in the grass.
   at = home.at + vec2(sin(drop * 0.2) * (lag - 0.5) * 4, drop)
   Pose { ..home, at, scale: home.scale * smoothstep(80, 72, at.y) }
 }

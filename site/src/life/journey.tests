@@ -18,3 +18,8 @@ test "every bee has gone in at the chosen door by the time that the swarm has se
   expect poses_at_start_of(:settled(:cherry))
     .all(pose => pose.scale == 0 and (pose.at - stage.door(:cherry)).length() < 0.01)
 }
+
+test "a scout who flies low over the grass stays in sight" {
+  low = Pose { at: vec2(100, 78), facing: vec2(1, 0), is_flying: true }
+  expect Journey { arriving: 20 }.carry(low, 0) == low
+}

@@ -82,7 +82,9 @@ pub fn World.step(edit self) {
   @steps += 1
   @day.steps += 1
   phase = @day.phase(@debate.election.outcome)
-  if phase != :arriving and not @day.is_hushed() { @debate.step(is_piping: phase is :piping(_)) }
+  if phase != :arriving and not @day.is_hushed(@debate.election.outcome) {
+    @debate.step(is_piping: phase is :piping(_))
+  }
 
   @chronicle.note(@debate)
   if @debate.election.outcome != :open { @day.steps_since_outcome += 1 }

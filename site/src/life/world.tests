@@ -1,3 +1,4 @@
+import ./meddler { Meddling, meddle }
 import ./stage
 
 pub const snug = Hollow { liters: 40, exposure: 10 }
@@ -31,6 +32,18 @@ test "the quorum can still be seen at its hollow a second after it forms" {
   for _ in 0..60 { world.step() }
   expect world.debate.bodies.count(body => (body.at - stage.trunk(:willow).heart).length() < 7)
     >= 20
+}
+
+test "the scouts also hold still when it's a lowered quorum that ends the election" {
+  var world = world_with([:willow])
+  while world.debate.election.scouts.count(scout => scout.task is :inspecting(_)) < 5 {
+    world.step()
+  }
+
+  places = world.debate.bodies.map(body => body.at)
+  world.set_quorum(5)
+  for _ in 0..60 { world.step() }
+  expect world.debate.bodies.map(body => body.at) == places
 }
 
 test "every scout is back on the cluster when it takes off" {
@@ -99,13 +112,6 @@ test "the chronicle keeps the latest hundred results" {
   expect record.results.map(past => past.number) == List.filled_by(100, k => k + 3)
 }
 
-type Meddling =
-  | carve(Site, Hollow)
-  | fill_in(Site)
-  | set_quorum(Quorum)
-  | allow_butting(Bool)
-  | call_swarm
-
 type Meddlings = List<Meddling> where it.size <= 10
 
 test "however the viewer meddles, an open election has the hollows and quorum that are shown" (
@@ -114,14 +120,7 @@ test "however the viewer meddles, an open election has the hollows and quorum th
   var world = world_with([:oak, :pine, :willow])
   for _ in 0..1500 { world.step() }
   for meddling in meddlings {
-    match meddling {
-      :carve(site, shape) => world.carve(site, shape)
-      :fill_in(site) => world.fill_in(site)
-      :set_quorum(quorum) => world.set_quorum(quorum)
-      :allow_butting(allows) => world.allow_butting(allows)
-      :call_swarm => world.call_swarm()
-    }
-
+    meddle(edit world, meddling)
     for _ in 0..300 { world.step() }
     vote = world.debate.election
     expect vote.outcome != :open

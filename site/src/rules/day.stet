@@ -17,7 +17,9 @@ pub type Phase = arriving | debating | piping(Site) | flying(Site) | settled(Sit
 pub data Day { steps: Size = 0, steps_since_outcome: Size = 0 }
 
 // The scouts hold still for a moment when it ends, so that the viewer can see who was where.
-pub fn Day.is_hushed(self) -> Bool { 0 < @steps_since_outcome < hush_steps }
+pub fn Day.is_hushed(self, outcome: Outcome) -> Bool {
+  outcome != :open and @steps_since_outcome < hush_steps
+}
 
 pub fn Day.phase(self, outcome: Outcome) -> Phase {
   claim if result is :piping(site) | :flying(site) | :settled(site) { outcome == :chosen(site) }
