@@ -1,4 +1,4 @@
-import test_tabs { becomes_true, css, wait }
+import test_tabs { BrowserTab, becomes_true, css, wait }
 import ../viewer { brightness, color_at, look, open_world, resembles, twin_after }
 
 test "the placards count the scouts as they are" with test_tabs {
@@ -86,4 +86,29 @@ test "the chart has each hollow's backers at each second" with test_tabs {
 
     expect plotted == samples.map(sample => F64(sample.backing[Int(site)]))
   }
+}
+
+test "the gauges follow the viewer's quorum, and each placard has its bees' color" with test_tabs {
+  set_time_limit(5m)
+  tab = open_world()
+  tab.click("Pause")
+  tab.type("Quorum", "25")
+  scouts = twin_after(0s).debate.election.scouts
+  expect scouts.any(scout => scout.task is :inspecting(_))
+  for site in [Site.oak, :pine, :willow] {
+    inside = scouts.count(scout => scout.task == :inspecting(site))
+    expect tab.texts(css(".{site.name} .inside")) == ["{inside} of 25 inside"]
+    expect (filled_share(tab, site.name) - F64(inside) / 25).abs() < 0.005
+
+    coat = factions.color(site).to_srgb()
+    channels = [coat.r, coat.g, coat.b].map(part => "{(part * 255).to_fixed(0)}").join(" ")
+    expect tab.attribute(css(".site.{site.name}"), "style")?.contains("rgb({channels})") == true
+  }
+
+  expect (filled_share(tab, "swarm") - 1515.0 / 1800).abs() < 0.005
+}
+
+fn filled_share(tab: BrowserTab, placard: Str) -> F64 {
+  tab.bounding_box(css(".{placard} .gauge > div")).width
+    / tab.bounding_box(css(".{placard} .gauge")).width
 }
