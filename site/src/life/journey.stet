@@ -3,6 +3,7 @@
 import math { pi, tau }
 import shading { Vec2, direction, mix, random, saturate, sin, smoothstep, vec2 }
 import ../rules/day
+import ../rules/hollow { Site }
 import ./debate { step_seconds }
 import ./stage
 import ./world { World }
@@ -13,6 +14,16 @@ const offstage = vec2(-70, 30)
 pub data Journey { arriving: F32, leaving: F32 = 0, starving: F32 = 0, door: Vec2 = Vec2.zero() }
 
 pub fn Journey.of(world: World) -> Journey {
+  spec vote = world.debate.election
+
+  // The cloud sets off only for a door that had a quorum behind it, and bees drop only from hunger.
+  claim result.leaving == 0 or any site: Site {
+    result.door == stage.door(site)
+      and vote.scouts.count(scout => scout.task == :inspecting(site)) >= vote.quorum
+  }
+
+  claim result.starving == 0 or vote.honey == 0
+
   arriving = F32(world.day.steps) * step_seconds
   since_outcome = world.day.steps_since_outcome
   match world.phase() {

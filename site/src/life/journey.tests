@@ -23,3 +23,13 @@ test "a scout who flies low over the grass stays in sight" {
   low = Pose { at: vec2(100, 78), facing: vec2(1, 0), is_flying: true }
   expect Journey { arriving: 20 }.carry(low, 0) == low
 }
+
+test "no bee leaves or drops at any second before takeoff" {
+  var wood = world_with([:cherry])
+  run_until(edit wood, :debating)
+  while wood.phase() != :flying(:cherry) {
+    trip = Journey.of(wood)
+    for k in 0..3000 { expect trip.carry(home, k * 4) == home }
+    for _ in 0..60 { wood.step() }
+  }
+}

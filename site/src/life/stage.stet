@@ -54,6 +54,9 @@ pub fn cavity(site: Site, hollow: Hollow) -> Cavity {
 
 pub fn door(site: Site) -> Vec2 { trunk(site).heart - vec2(trunk(site).radius, 0) }
 
+// A tie goes to the first of Site.all, so that has to be the nearest.
+expect Site.all.sorted_by(site => (door(site) - cluster_center).length()) == Site.all
+
 pub fn Cavity.place_inside(self, edit rng: Rng) -> Vec2 {
   @center + place_in_circle(edit rng) * (@radii - 0.7)
 }

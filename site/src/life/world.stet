@@ -165,7 +165,7 @@ pub fn World.carve(edit self, site: Site, hollow: Hollow) {
   claim @keeps_swarm_of(old self)
     and identical(@debate.election.scouts, old @debate.election.scouts)
 
-  if not @can_carve(site) { return }
+  if not @can_carve(site) or @setup.hollows.get(site) == hollow { return }
   @is_wild = false
   @setup.hollows[site] = hollow
   @debate.election.carve(site, hollow)

@@ -88,6 +88,14 @@ test "a wild wood changes overnight, and one that the viewer has carved doesn't"
   expect carved.debate.election.hollows.keys() == [:pine]
 }
 
+test "a click that leaves a hollow as it was doesn't stop the wood from changing overnight" {
+  var world = world_with([:pine])
+  world.carve(:pine, snug)
+  run_until(edit world, :settled(:pine))
+  run_until(edit world, :arriving)
+  expect world.debate.election.hollows.size >= 3
+}
+
 test "each election that ends is recorded once, and one that's abandoned isn't" {
   var world = world_with([])
   run_until(edit world, :debating)

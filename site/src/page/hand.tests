@@ -1,4 +1,4 @@
-import test_tabs { css, wait }
+import test_tabs { becomes_true, css, wait }
 import ../picture/factions
 import ../viewer {
   brightness, color_at, colors_around, is_brown, look, open_world, point_at, resembles, twin_after,
@@ -64,4 +64,21 @@ test "a click on a dancer magnifies her and tells her story, until a click elsew
   point_at(tab, 48, 66)
   tab.pointer_down()
   expect tab.count(css(".diary")) == 0
+}
+
+test "sliders that were left open can't touch the hollow once it's chosen, and nor can the chisel" {
+  set_time_limit(5m)
+  tab = open_world()
+  tab.click("8×")
+  tab.click("40 L, 50% open")
+  expect becomes_true(20s, () => tab.count(css(".pine.chosen")) == 1)
+  tab.type("Size", "10")
+  expect tab.value("Size") == "40"
+  tab.click("Fill it in")
+  tab.press("escape")
+  tab.click("Pause")
+  point_at(tab, 105, 60)
+  tab.pointer_down()
+  wait(1s)
+  expect tab.texts(css(".site.pine")) == ["Pine 33 for 20 of 20 at the close 40 L, 50% open"]
 }

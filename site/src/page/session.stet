@@ -5,7 +5,6 @@ import ../life/world { World }
 import ../rules/day
 import ../rules/election { Quorum }
 import ../rules/hollow { Hollow, Site }
-import ../rules/hollow { Hollow, Site }
 
 pub var current = first_world()
 pub var speed = 1
