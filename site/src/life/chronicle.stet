@@ -33,6 +33,13 @@ pub data Chronicle {
   is_closed: Bool = false,
 }
 
+// No earlier sample has been rewritten, and each new one is a true count of the backers.
+pub spec fn Chronicle.continues(self, before: Chronicle, vote: Election) -> Bool {
+  @samples.size >= before.samples.size and every second, sample in @samples {
+    if second < before.samples.size { identical(sample, before.samples[second]) } else { sample.matches(vote) }
+  }
+}
+
 pub fn Chronicle.turn_page(edit self) { (@samples, @is_closed) = ([], false) }
 
 pub fn Chronicle.note(edit self, debate: Debate) {
@@ -40,12 +47,8 @@ pub fn Chronicle.note(edit self, debate: Debate) {
   spec is_due =
     not old @is_closed and (has_ended or old @samples.size <= debate.steps / steps_per_second)
   claim @is_closed == (old @is_closed or has_ended)
-
-  // It adds a true count of the backers when one is due, and never rewrites an earlier one.
   claim @samples.size == old @samples.size + if is_due { 1 } else { 0 }
-  claim every second in 0..old @samples.size { identical(@samples[second], (old @samples)[second]) }
-  claim if is_due { @samples[@samples.size - 1].matches(debate.election) }
-
+  claim @continues(old self, debate.election)
   claim if is_due and has_ended {
     @results.last() is some(last)
       and last.outcome == debate.election.outcome

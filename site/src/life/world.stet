@@ -77,6 +77,7 @@ pub fn World.step(edit self) {
     identical(@debate.election, old @debate.election)
   }
 
+  claim if @day.steps > 0 { @chronicle.continues(old @chronicle, @debate.election) }
   claim if not old @is_wild { identical(@setup, old @setup) and not @is_wild }
 
   @steps += 1
@@ -123,6 +124,7 @@ pub fn World.hour(self) -> F32 {
 // It's the same swarm at the same moment, and an election that had closed is untouched.
 spec fn World.keeps_swarm_of(self, before: World) -> Bool {
   @day == before.day
+    and @chronicle.continues(before.chronicle, @debate.election)
     and @debate.election.honey == before.debate.election.honey
     and (before.debate.election.outcome == :open
       or identical(@debate.election, before.debate.election))
@@ -161,7 +163,8 @@ pub fn World.waiting_change(self, site: Site) -> Change? {
 }
 
 pub fn World.carve(edit self, site: Site, hollow: Hollow) {
-  claim @offers(site, hollow, old self) and @setup.quorum == old @setup.quorum
+  claim @offers(site, hollow, old self)
+  claim identical(@setup, Setup { ..old @setup, hollows: @setup.hollows })
   claim @keeps_swarm_of(old self)
     and identical(@debate.election.scouts, old @debate.election.scouts)
 
@@ -172,7 +175,8 @@ pub fn World.carve(edit self, site: Site, hollow: Hollow) {
 }
 
 pub fn World.fill_in(edit self, site: Site) {
-  claim @offers(site, none, old self) and @setup.quorum == old @setup.quorum
+  claim @offers(site, none, old self)
+  claim identical(@setup, Setup { ..old @setup, hollows: @setup.hollows })
   claim @keeps_swarm_of(old self)
   claim if old @debate.election.outcome == :open {
     every id, scout in @debate.election.scouts {
