@@ -36,7 +36,11 @@ pub data Chronicle {
 // No earlier sample has been rewritten, and each new one is a true count of the backers.
 pub spec fn Chronicle.continues(self, before: Chronicle, vote: Election) -> Bool {
   @samples.size >= before.samples.size and every second, sample in @samples {
-    if second < before.samples.size { identical(sample, before.samples[second]) } else { sample.matches(vote) }
+    if second < before.samples.size {
+      identical(sample, before.samples[second])
+    } else {
+      sample.matches(vote)
+    }
   }
 }
 

@@ -158,13 +158,16 @@ pub fn Scout.forget(edit self, site: Site) {
 pub spec fn Scout.keeps_all_but(self, site: Site, before: Scout) -> Bool {
   was_busy_with_it =
     before.task is :watching(at) | :flying_to(at) | :inspecting(at) | :dancing(at) and at == site
-  (every other: Site {
+  carries_on = @task == before.task and @runs_left == before.runs_left
+  knows_the_rest = every other: Site {
     other == site or @inspected.has(other) == before.inspected.has(other)
-  })
-    and (if before.backs == site {
-      @backs is none
-    } else {
-      @backs == before.backs and @zeal == before.zeal
-    })
-    and (was_busy_with_it or (@task == before.task and @runs_left == before.runs_left))
+  }
+
+  keeps_her_side = if before.backs == site {
+    @backs is none
+  } else {
+    @backs == before.backs and @zeal == before.zeal
+  }
+
+  (was_busy_with_it or carries_on) and knows_the_rest and keeps_her_side
 }
