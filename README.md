@@ -16,12 +16,24 @@ These are proved of the election, in site/src/rules, for any order of moves by t
 2. **Each scout backs at most one site.** Each tally is exactly the number of scouts who back that site, and the tallies and the undecided add up to all the scouts.
 3. **The swarm leaves only for a hollow that had a quorum inside it together.** No election stays open once a hollow has one, and a swarm whose honey has run out can't choose.
 4. **Support fades.** A backer's zeal for her site never rises, and it falls each time that she judges the hollow again or is butted. A butt ends her dance.
+5. **The viewer changes only what they touch.** Carving and setting the quorum change no scout, no other hollow and no honey. Filling in a hollow keeps the honey, the quorum, the other hollows and all that the scouts know of them, feel for them or are doing about them.
+6. **A closed election never changes.**
+
+These are proved of the world that plays the election out, in site/src/life.
+
+7. **A swarm chooses or starves within three minutes of its arrival,** by the world's clock, unless the viewer replaces it with a new one.
+8. **An open election has the viewer's hollows, quorum and rule on head-butts.** A closed one stays until the next swarm, and its chosen hollow can't be changed.
+9. **The chart's figures are the backers.** There's one count for each second and one at the close. Each is exact when it's taken, and is never rewritten.
+10. **The cloud is sent only to the door of a hollow that had a quorum.**
+
+The proofs stop at those values, and don't rule out a panic. They say nothing of where a bee is, what's drawn or printed, or whether a control makes the right move. Ranges and indexes that aren't proved are checked at run time.
 
 The rest is only tested:
 
 - That scouts make their moves at all, and that dances get shorter as zeal fades.
-- That the bodies follow the election: a scout who counts as inside is at the hollow, every dancer has been there, there are as many scouts in each color as its tally says, and no bee leaves with the cloud before takeoff.
-- That the viewer's hollows and quorum reach the election, and that the page prints its tallies.
+- That the bees and hollows follow the election while a viewer meddles at random: a scout who counts as inside is at the hollow, every backer has been there since it was carved, and there are as many scouts on the stage in each color as its tally says. Just the election's hollows are cut open, and each rim has its share of that election's quorum.
+- That no bee leaves with the cloud before takeoff, and that all of them go in at the chosen door.
+- That the controls reach the world, and that the placards, gauges, chart and results print its figures, before the close and after it.
 - That a patient swarm usually finds a clearly better hollow, a hasty one doesn't, and head-butts settle ties sooner. A swarm can choose badly, or starve.
 - What's drawn. Tests look for the trees, hollows, bees, ripples, sparks, trails, lens, cloud and comb on a software GPU. It hasn't been run on a real one.
 
@@ -31,9 +43,10 @@ The rest is only tested:
 - Every scout inside a hollow or its doorway counts toward the quorum, even one on her first visit who hasn't decided. So "inside" can be more than "for".
 - Only scouts vote. The workers catch the ripples' light, but take no side.
 - A reshaped hollow is still the same site, and its backers find out at their next visit.
+- Scouts in a hollow that's filled in stop counting at once, and fly out through the wood. The chart catches up at its next second.
 - If the viewer lowers the quorum so that several hollows meet it, the fullest wins, or else the nearest.
-- When an election ends, its hollows and tallies stay on view as they were at that moment. Later changes wait for the next swarm, as the tree's placard says, and the chosen hollow can't be touched until that comes. Every swarm finds the hollows empty.
-- Every visit opens on the same debate. Until the viewer changes a hollow or picks an experiment, each dawn brings new hollows.
+- When an election ends, its hollows and tallies stay on view as they were at that moment. Later changes wait for the next swarm: the tree's placard says so, its button has the coming shape, and the trunk has that shape's outline. The chosen hollow can't be touched until then. Every swarm finds the hollows empty.
+- Every visit opens on the same debate. Until the viewer changes a hollow or picks an experiment, each dawn brings new hollows. A click that leaves a hollow as it was isn't a change.
 
 ## The code
 
