@@ -23,6 +23,13 @@ pub fn twin_after(time: Duration) -> World {
   twin
 }
 
+// The twin when its election closes, if the viewer has left it alone.
+pub fn twin_at_close() -> World {
+  var twin = opening.first_world()
+  while twin.debate.election.outcome == :open { twin.step() }
+  twin
+}
+
 pub fn look(tab: BrowserTab) {
   tab.set_gpu_drawing(true)
   wait(250ms)

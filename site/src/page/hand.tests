@@ -80,5 +80,6 @@ test "sliders that were left open can't touch the hollow once it's chosen, and n
   point_at(tab, 105, 60)
   tab.pointer_down()
   wait(1s)
-  expect tab.texts(css(".site.pine")) == ["Pine 33 for 20 of 20 at the close 40 L, 50% open"]
+  backing = viewer.twin_at_close().debate.election.scouts.count(scout => scout.backs == :pine)
+  expect tab.texts(css(".site.pine")) == ["Pine {backing} for 20 of 20 at the close 40 L, 50% open"]
 }

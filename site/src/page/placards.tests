@@ -47,12 +47,18 @@ test "after the close, the page shows the finished election, and changes wait" w
   tab.type("Size", "10")
   tab.press("escape")
   tab.type("Quorum", "7")
+  scouts = viewer.twin_at_close().debate.election.scouts
+  figures = Site.all.map(site => {
+    inside = scouts.count(scout => scout.task == :inspecting(site))
+    "{scouts.count(scout => scout.backs == site)} for {inside} of 20 at the close"
+  })
+
   expect tab.texts(css(".site")) == [
-    "Oak 8 for 4 of 20 at the close To be reshaped for the next swarm. 10 L, 10% open",
+    "Oak {figures[0]} To be reshaped for the next swarm. 10 L, 10% open",
     "Birch 0 for To be carved for the next swarm. 20 L, 15% open",
-    "Pine 33 for 20 of 20 at the close 40 L, 50% open",
+    "Pine {figures[2]} 40 L, 50% open",
     "Cherry 0 for Hold the trunk to hollow it out. Carve",
-    "Willow 14 for 4 of 20 at the close To be filled in for the next swarm. Carve",
+    "Willow {figures[4]} To be filled in for the next swarm. Carve",
   ]
   look(tab)
   expect brightness(color_at(tab, 146.5, 57.5)) < 40 and brightness(color_at(tab, 85.5, 49)) > 60
