@@ -49,6 +49,14 @@ test "butting settles a tie sooner" {
   expect steps_with < steps_without
 }
 
+test "no scout flies behind the trees' placards, which start at 72" {
+  var debate = debate_over([(:willow, excellent)], 5)
+  while debate.election.outcome == :open {
+    debate.step()
+    for body in debate.bodies { expect body.at.y < 72 }
+  }
+}
+
 // This watches where the bodies go, and takes nothing from the scouts' own memories.
 test "every dancer has been seen in her hollow, and those counted inside are there" (seed: u8) {
   var debate = debate_over([(:oak, fair), (:birch, excellent), (:cherry, excellent)], seed)
