@@ -1,4 +1,5 @@
 import ../rules/election { Outcome, Quorum }
+import ./body { is_in_the_clear }
 import ./meddler { Script, busy_script }
 
 const excellent = Hollow { liters: 40, exposure: 10 }
@@ -83,6 +84,7 @@ fn expect_bodies_to_follow(script: Script, seed: Int) {
   meddler.watch(script, seed, wood => {
     vote = wood.debate.election
     seen_in.retain(((_, site)) => wood.day.steps > 0 and vote.hollows.has(site))
+    for body in wood.debate.bodies { expect is_in_the_clear(body.at) }
     if vote.outcome != :open and wood.day.steps_since_outcome > steps_per_second { return }
     for id, body in wood.debate.bodies {
       if vote.scouts[id].task is :inspecting(site) {

@@ -6,6 +6,10 @@ import ../rules/hollow { Hollow, Site }
 
 pub const size = vec2(160, 90)
 
+// The part of the stage where all of a scout can be seen, since no label comes near it.
+pub const clear_top_left = vec2(2, 16)
+pub const clear_bottom_right = vec2(158, 68)
+
 // ## The cluster
 
 pub const cluster_top = vec2(26, 20)

@@ -34,6 +34,23 @@ test "each placard stands under its tree, whatever the window's shape" with test
   expect not tab.overflows_horizontally(css("html"))
 }
 
+test "no label comes within a scout's reach of the clear part of the stage" with test_tabs {
+  set_time_limit(5m)
+  tab = open_world()
+  viewer.point_at(tab, 26, 40)
+  tab.pointer_down()
+  (top, bottom) = (F64(stage.clear_top_left.y) - 1.7, F64(stage.clear_bottom_right.y) + 1.7)
+  for (width, height) in [(800, 500), (900, 800), (1500, 600)] {
+    tab.resize(width, height)
+    expect tab.is_visible(css(".diary"))
+    for number in 1..=tab.count(css(".stage > *")) {
+      box = tab.bounding_box(css(".stage > :nth-child({number})"))
+      expect box.y + box.height < viewer.on_canvas(tab, 0, top).1
+        or box.y > viewer.on_canvas(tab, 0, bottom).1
+    }
+  }
+}
+
 test "after the close, the page shows the finished election, and changes wait" with test_tabs {
   set_time_limit(5m)
   tab = open_world()
