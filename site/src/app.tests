@@ -1,9 +1,11 @@
 import shading
-import test_tabs { BrowserTab, becomes_true, css, open_tab, wait }
+import test_tabs { BrowserTab, css, open_tab, wait }
 import ./life/body { Body }
 import ./life/debate { Signal }
 import ./life/world { World }
+import ./picture/evening
 import ./picture/factions
+import ./picture/light { Light }
 import ./rules/poll
 import ./viewer {
   brightness, color_at, color_of, colors_around, is_blue, is_brown, is_green, look, open_world,
@@ -128,7 +130,13 @@ test "the swarm flies to the hollow that has its quorum, builds there, and anoth
   set_time_limit(5m)
   tab = open_world()
   tab.click("8×")
-  expect becomes_true(20s, () => tab.is_visible("The whole swarm takes off for the pine."))
+  var twin = viewer.twin_after(0s)
+  while twin.phase() is not :flying(_) {
+    for _ in 0..8 * steps_per_frame { twin.step() }
+    wait(250ms)
+  }
+
+  expect tab.is_visible("The whole swarm takes off for the pine.")
   expect tab.texts(css(".chosen .inside")) == ["20 of 20 at the close"]
 
   tab.click("1×")
@@ -142,8 +150,13 @@ test "the swarm flies to the hollow that has its quorum, builds there, and anoth
   expect colors_around(tab, 105, 53, 1).all(color => is_brown(color) and color.r > 170)
   expect brightness(color_at(tab, 20, 34)) < 90
 
-  // A firefly.
-  expect colors_around(tab, 28, 62, 14).any(color => is_green(color) and color.g > 150)
+  // The two waits and the two looks took 23.5 seconds.
+  for _ in 0..94 * steps_per_frame { twin.step() }
+  firefly = evening.glows(twin, Light(twin, 0.1))
+      .filter(glow => 14 < glow.at.x < 42)
+      .max_by(glow => glow.color.g)
+    else panic("there are no fireflies")
+  expect is_green(color_of(tab, firefly.at)) and color_of(tab, firefly.at).g > 150
 
   wait(20s)
   look(tab)

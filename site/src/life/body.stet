@@ -1,6 +1,7 @@
 // Where a scout is, and how she walks, flies and dances.
 import math { pi }
 import shading { Vec2, cos, direction, sin, vec2 }
+import ./stage
 
 // One waggle run and the loop back to its start take this long.
 pub const run_seconds: F32 = 0.9
@@ -43,6 +44,7 @@ pub fn Body.fly(edit self, time: F32, seconds: F32) {
   weave = sin(time * 1.3 + @quirk) * 0.45 + sin(time * 5 + @quirk * 3) * 0.3
   course = (@goal - @at).normalize_or_zero().rotate(direction(weave * min(distance / 12, 1)))
   @advance(course, 13 + min(distance * 0.6, 26), seconds)
+  @at = @at.max(stage.clear_top_left).min(stage.clear_bottom_right)
 }
 
 fn Body.advance(edit self, course: Vec2, speed: F32, seconds: F32) {

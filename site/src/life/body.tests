@@ -1,5 +1,3 @@
-import ./stage
-
 fn body_at(at: Vec2, goal: Vec2, quirk: F32 = 0) -> Body { Body { ..Body(at, quirk), goal } }
 
 test "a flight across the whole stage ends at its goal" (quirk: u8) {
