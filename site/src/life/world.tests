@@ -46,6 +46,24 @@ test "the scouts also hold still when it's a lowered quorum that ends the electi
   expect world.debate.bodies.map(body => body.at) == places
 }
 
+test "scouts who make a quorum in a hollow that has just been shrunk are inside it" {
+  var world = world_with([])
+  world.carve(:oak, Hollow { liters: 70, exposure: 0 })
+  while world.debate.election.scouts.count(scout => scout.task is :inspecting(_)) < 10 {
+    world.step()
+  }
+
+  // This one reaches 2.7 above and below the heart.
+  world.carve(:oak, Hollow { liters: 10, exposure: 0 })
+  world.set_quorum(10)
+  expect world.phase() == :piping(:oak)
+  for id, body in world.debate.bodies {
+    if world.debate.election.scouts[id].task == :inspecting(:oak) {
+      expect (body.at.y - stage.trunk(:oak).heart.y).abs() < 2.7
+    }
+  }
+}
+
 test "every scout is back on the cluster when it takes off" {
   var world = world_with([:willow])
   run_until(edit world, :flying(:willow))
