@@ -78,6 +78,12 @@ test "every dancer has been seen in her hollow, and those counted inside are the
   }
 }
 
+fn is_in_hollow_or_doorway(at: Vec2, cavity: stage.Cavity) -> Bool {
+  is_level_with_door = (at.y - cavity.door.y).abs() < cavity.door_radius + 0.001
+  ((at - cavity.center) / cavity.radii).length() < 1
+    or (is_level_with_door and cavity.door.x - 0.6 < at.x < cavity.center.x)
+}
+
 // The same, where a visit only counts if this swarm made it since the tree was last solid.
 fn expect_bodies_to_follow(script: Script, seed: Int) {
   var seen_in = Set<(Int, Site)>()
@@ -88,10 +94,9 @@ fn expect_bodies_to_follow(script: Script, seed: Int) {
     if vote.outcome != :open and wood.day.steps_since_outcome > steps_per_second { return }
     for id, body in wood.debate.bodies {
       if vote.scouts[id].task is :inspecting(site) {
-        // The largest hollow is 19 high.
-        from_heart = (body.at - stage.trunk(site).heart).abs()
-        expect from_heart.x < stage.trunk(site).radius + 0.6 and from_heart.y < 9.5
-        if from_heart.length() < 1 { seen_in.add((id, site)) }
+        cavity = stage.cavity(site, vote.hollows.get(site) else panic("the tree is solid"))
+        expect is_in_hollow_or_doorway(body.at, cavity)
+        if (body.at - cavity.center).length() < 1 { seen_in.add((id, site)) }
       }
 
       if vote.scouts[id].backs is some(site) { expect seen_in.has((id, site)) }
