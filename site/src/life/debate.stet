@@ -64,6 +64,27 @@ fn shift_seat(edit body: Body, edit rng: Rng) {
   if is_good_seat(nearby) { body.seat = nearby }
 }
 
+// Walls that close in take the scouts inside along with them.
+pub fn Debate.carve(edit self, site: Site, hollow: Hollow) {
+  if @election.outcome != :open { return }
+  @election.carve(site, hollow)
+  @confine_inspectors()
+}
+
+// Whoever counts toward a quorum has to be seen in the hollow or its doorway.
+fn Debate.confine_inspectors(edit self) {
+  for id in 0..scout_count {
+    :inspecting(site) = @task(id) else continue
+    cavity = stage.cavity(site, @inspected_hollow(site))
+    edit body = @bodies[id]
+    (body.at, body.goal) = (cavity.confine(body.at), cavity.confine(body.goal))
+  }
+}
+
+fn Debate.inspected_hollow(self, site: Site) -> Hollow {
+  @election.hollows.get(site) else panic("a scout is inside a solid tree")
+}
+
 pub fn Debate.step(edit self, is_piping: Bool = false) {
   claim identical(@election.hollows, old @election.hollows)
   claim @election.quorum == old @election.quorum and @allows_butting == old @allows_butting
@@ -80,6 +101,7 @@ pub fn Debate.step(edit self, is_piping: Bool = false) {
 
   @steps += 1
   for id in 0..scout_count { @step_scout(id) }
+  @confine_inspectors()
   if @steps % steps_per_gram == 0 { @election.eat(1) }
 }
 
@@ -218,7 +240,7 @@ fn Debate.search(edit self, id: ScoutId) {
 
 // She paces about to measure the hollow, and makes up her mind when she's back at its door.
 fn Debate.inspect(edit self, id: ScoutId, site: Site) {
-  hollow = @election.hollows.get(site) else panic("a scout is inside a solid tree")
+  hollow = @inspected_hollow(site)
   edit body = @bodies[id]
   if body.wait <= 0 { body.goal = stage.door(site) }
   body.walk(if body.wait <= 0 { 10 } else { 5 }, step_seconds)

@@ -62,8 +62,19 @@ pub fn door(site: Site) -> Vec2 { trunk(site).heart - vec2(trunk(site).radius, 0
 expect Site.all.sorted_by(site => (door(site) - cluster_center).length()) == Site.all
 
 pub fn Cavity.place_inside(self, edit rng: Rng) -> Vec2 {
-  @center + place_in_circle(edit rng) * (@radii - 0.7)
+  @center + place_in_circle(edit rng) * @room()
 }
+
+// Brings a place in the wood back into the hollow or its doorway, whichever is nearer.
+pub fn Cavity.confine(self, at: Vec2) -> Vec2 {
+  in_hollow = @center + (at - @center) / max(((at - @center) / @room()).length(), 1)
+  in_doorway =
+    vec2(min(at.x, @center.x), min(max(at.y, @door.y - @door_radius), @door.y + @door_radius))
+  if (in_doorway - at).length() < (in_hollow - at).length() { in_doorway } else { in_hollow }
+}
+
+// How far a scout can go from the center before she touches the wall.
+fn Cavity.room(self) -> Vec2 { @radii - 0.7 }
 
 pub fn place_in_wood(edit rng: Rng) -> Vec2 {
   (across, down) = rng.float32_pair()

@@ -171,7 +171,7 @@ pub fn World.carve(edit self, site: Site, hollow: Hollow) {
   if not @can_carve(site) or @setup.hollows.get(site) == hollow { return }
   @is_wild = false
   @setup.hollows[site] = hollow
-  @debate.election.carve(site, hollow)
+  @debate.carve(site, hollow)
 }
 
 pub fn World.fill_in(edit self, site: Site) {

@@ -79,7 +79,7 @@ test "after the close, the page shows the finished election, and changes wait" w
   ]
   look(tab)
   expect brightness(color_at(tab, 146.5, 57.5)) < 40 and brightness(color_at(tab, 85.5, 49)) > 60
-  expect resembles(color_at(tab, 87.15, 48.25), factions.color(:birch))  // This is its outline.
+  expect resembles(color_at(tab, 84.12, 51.88), factions.color(:birch))  // This is its outline.
 
   tab.click("New swarm")
   expect tab.texts(css(".site")) == [
