@@ -25,6 +25,14 @@ test "holding a trunk carves a hollow where its mark was, and dragging opens the
   expect brightness(color_at(tab, 85.5, 52.5)) < 70
 }
 
+test "a second finger leaves alone the hollow that the first is on" {
+  set_time_limit(5m)
+  tab = open_world()
+  viewer.touch(tab, 1, 105, 60)
+  viewer.touch(tab, 2, 26, 40)
+  expect tab.texts(css(".pine .reshape")) == ["40 L, 50% open"]
+}
+
 test "buttons and sliders carve, reshape and fill in a hollow" {
   set_time_limit(5m)
   tab = open_world()
