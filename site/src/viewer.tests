@@ -60,6 +60,11 @@ pub fn touch(tab: BrowserTab, finger: Int, x: F64, y: F64) {
   tab.finger_down(css("canvas"), left, top, finger: finger)
 }
 
+pub fn slide(tab: BrowserTab, finger: Int, x: F64, y: F64) {
+  (left, top) = on_canvas(tab, x, y)
+  tab.finger_move(css("canvas"), left, top, finger: finger)
+}
+
 pub fn color_at(tab: BrowserTab, x: F64, y: F64) -> TestColor {
   (left, top) = on_canvas(tab, x, y)
   tab.color_at(css("canvas"), left, top)

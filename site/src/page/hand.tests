@@ -1,4 +1,4 @@
-import test_tabs { becomes_true, css, wait }
+import test_tabs { BrowserTab, becomes_true, css, wait }
 import ../picture/factions
 import ../viewer {
   brightness, color_at, colors_around, is_brown, look, open_world, point_at, resembles, twin_after,
@@ -31,6 +31,31 @@ test "a second finger leaves alone the hollow that the first is on" {
   viewer.touch(tab, 1, 105, 60)
   viewer.touch(tab, 2, 26, 40)
   expect tab.texts(css(".pine .reshape")) == ["40 L, 50% open"]
+}
+
+// The other finger comes down on the cluster, the grass, the same trunk or another.
+test "a carving comes out the same, wherever and whenever another finger touches, slides and lifts" {
+  set_time_limit(5m)
+  tab = open_world()
+  for x in [26.0, 48.0, 105.0, 63.0] {
+    for moves_before_drag in 0..=3 {
+      viewer.touch(tab, 1, 105, 60)
+      for move in 0..moves_before_drag { interfere(tab, x, move) }
+      viewer.slide(tab, 1, 110, 55)
+      for move in moves_before_drag..3 { interfere(tab, x, move) }
+      expect tab.texts(css(".reshape")) == ["75 L, 10% open", "55 L, 20% open", "28 L, 5% open"]
+      viewer.slide(tab, 1, 105, 60)
+      tab.finger_up()
+    }
+  }
+}
+
+fn interfere(tab: BrowserTab, x: F64, move: Int) {
+  match move {
+    0 => viewer.touch(tab, 2, x, 50)
+    1 => viewer.slide(tab, 2, x + 5, 40)
+    else => tab.finger_up(finger: 2)
+  }
 }
 
 test "buttons and sliders carve, reshape and fill in a hollow" {
