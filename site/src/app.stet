@@ -74,9 +74,9 @@ view Page() {
         on.mount={@screen = element}
         on.pointerdown={hand.press(event)}
         on.pointermove={hand.move(event)}
-        on.pointerup={hand.release()}
-        on.pointercancel={hand.leave()}
-        on.pointerleave={hand.leave()}
+        on.pointerup={hand.release(event)}
+        on.pointercancel={hand.leave(event)}
+        on.pointerleave={hand.leave(event)}
       ></canvas>
       <div class="stage">
         <h1>"The Swarm Holds an Election"</h1>

@@ -9,6 +9,7 @@ import ./session
 
 var pointing_at: Vec2? = none
 var tool: Chisel? = none
+var carving_pointer = 0
 pub var followed: ScoutId? = none
 
 pub live hovered = chisel.site_at(@pointing_at else Vec2.zero())
@@ -34,11 +35,15 @@ fn on_stage(event: PointerEvent) -> Vec2 {
   camera.top_left + vec2(F32(event.x), F32(event.y)) / size * camera.size
 }
 
+// While one finger holds the chisel, the others are ignored.
+fn is_bystander(event: PointerEvent) -> Bool { @tool is not none and event.id != @carving_pointer }
+
 pub fn press(event: PointerEvent) {
-  if event.button != 0 { return }
+  if event.button != 0 or is_bystander(event) { return }
   at = on_stage(event)
   if chisel.site_at(at) is some(site) and session.current.can_carve(site) {
     @tool = Chisel(site, session.current.setup.hollows.get(site), at)
+    @carving_pointer = event.id
   } else {
     @followed = if is_on_cluster(at) { session.current.debate.nearest(at, _ => true) } else { none }
   }
@@ -47,6 +52,7 @@ pub fn press(event: PointerEvent) {
 }
 
 pub fn move(event: PointerEvent) {
+  if is_bystander(event) { return }
   @pointing_at = on_stage(event)
   if edit @tool is some(held) { held.move_to(on_stage(event)) }
   cut()
@@ -58,15 +64,19 @@ pub fn pass_time(seconds: F64) {
   cut()
 }
 
-pub fn release() { @tool = none }
+pub fn release(event: PointerEvent) {
+  if not is_bystander(event) { @tool = none }
+}
 
-pub fn leave() { (@tool, @pointing_at) = (none, none) }
+pub fn leave(event: PointerEvent) {
+  if not is_bystander(event) { (@tool, @pointing_at) = (none, none) }
+}
 
 fn cut() {
   held = @tool else return
   if session.current.can_carve(held.site) {
     session.carve(held.site, held.hollow())
   } else {
-    release()
+    @tool = none
   }
 }
