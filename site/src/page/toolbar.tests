@@ -1,4 +1,4 @@
-import test_tabs { css, wait }
+import test_tabs { BrowserTab, css, wait }
 import ../viewer { colors_around, is_brown, look, open_world }
 
 with test_tabs
@@ -58,4 +58,22 @@ test "the results list each election, newest first" {
   seconds = viewer.twin_at_close().debate.steps / 60
   expect tab.texts(css(".results td")).join(", ")
     == "2, 20, Off, None, Starved, 180, 1, 20, On, Pine, The willow was better, {seconds}"
+}
+
+// Swipes up from the foot of the screen, as a thumb would, and says whether the toolbar came up.
+fn swipes_to_toolbar(tab: BrowserTab, height: Int) -> Bool {
+  for _ in 0..4 {
+    foot = F64(height) - 30 - tab.bounding_box(css("main")).y
+    tab.finger_down(css("main"), 4, foot)
+    tab.finger_move(css("main"), 4, foot - F64(height) + 60)
+    tab.finger_up()
+  }
+
+  toolbar = tab.bounding_box(css(".toolbar"))
+  toolbar.y + toolbar.height < F64(height) + 1
+}
+
+test "a phone on its side can scroll past the picture" {
+  set_time_limit(5m)
+  expect swipes_to_toolbar(open_world(width: 844, height: 390), 390)
 }
