@@ -77,3 +77,15 @@ test "a phone on its side can scroll past the picture" {
   set_time_limit(5m)
   expect swipes_to_toolbar(open_world(width: 844, height: 390), 390)
 }
+
+test "a thumb can reach the toolbar on a screen of any shape" {
+  set_time_limit(5m)
+  tab = open_world()
+  for width in [360, 667, 844, 1280] {
+    for height in [320, 440, 441, 800] {
+      tab.resize(1280, 800)  // This all fits, so it scrolls back to the top.
+      tab.resize(width, height)
+      expect tab.bounding_box(css("main")).y == 0 and swipes_to_toolbar(tab, height)
+    }
+  }
+}
