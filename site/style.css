@@ -99,7 +99,7 @@ dialog { width: 52rem; max-width: calc(100vw - 2rem); }
 @media (max-width: 760px), (max-height: 440px) {
   main { display: block; height: auto; }
   .scene { container-type: normal; }
-  canvas { height: min(60vw, 100dvh); }
+  canvas { height: min(60vw, 75dvh); } /* A swipe on it carves, so leave some room to scroll by. */
   .stage { position: static; display: grid; grid-template-columns: repeat(auto-fit, minmax(10rem, 1fr)); gap: 0.5rem; width: auto; height: auto; padding: 0.75rem; font-size: inherit; }
   .stage.stage > * { position: static; width: auto; max-width: none; translate: none; }
   .stage > :not(.site) { grid-column: 1 / -1; }
