@@ -1,4 +1,4 @@
-import test_tabs { BrowserTab, css, wait }
+import test_tabs { BrowserTab, css, open_tab, wait }
 import ../viewer { colors_around, is_brown, look, open_world }
 
 with test_tabs
@@ -87,5 +87,15 @@ test "a thumb can reach the toolbar on a screen of any shape" {
       tab.resize(width, height)
       expect tab.bounding_box(css("main")).y == 0 and swipes_to_toolbar(tab, height)
     }
+  }
+}
+
+test "the keyboard gets the tips on the quorum and on head-butts" {
+  tab = open_tab("/")
+  tab.focus("8×")
+  for start in ["How many scouts must be inside", "Scouts butt rival dancers"] {
+    tab.press("tab")
+    wait(1s)
+    expect tab.texts(css(".floating-panel")).any(tip => tip.starts_with(start))
   }
 }
