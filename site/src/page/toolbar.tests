@@ -99,3 +99,9 @@ test "the keyboard gets the tips on the quorum and on head-butts" {
     expect tab.texts(css(".floating-panel")).any(tip => tip.starts_with(start))
   }
 }
+
+test "every tip is on something that can take the focus, or around something that has one" {
+  tab = open_tab("/")
+  expect tab.count(css("[data-tip]")) > 0
+  expect tab.count(css("[data-tip]:not(button):not(input):not(:has([data-tip]))")) == 0
+}
