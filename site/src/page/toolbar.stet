@@ -8,6 +8,13 @@ import ./guide { Guide }
 import ./results { Results }
 import ./session
 
+// Each goes on its label for the pointer, and on its field for the keyboard.
+const quorum_tip =
+  "How many scouts must be inside one hollow at once. A few decide quickly, and many decide well."
+
+const butting_tip =
+  "Scouts butt rival dancers to cut their dances short, which helps to break a tie."
+
 pub view Toolbar() {
   live setup = session.current.setup
 
@@ -30,21 +37,23 @@ pub view Toolbar() {
         }
       </div>
     </div>
-    <label data-tip="How many scouts must be inside one hollow at once. A few decide quickly, and many decide well.">
+    <label data-tip={quorum_tip}>
       <span class="quorum">"Quorum {@setup.quorum}"</span>
       <input
         type="range"
         aria-label="Quorum"
+        data-tip={quorum_tip}
         min="2"
         max="40"
         value={@setup.quorum}
         on.input={session.set_quorum(value)}
       />
     </label>
-    <label data-tip="Scouts butt rival dancers to cut their dances short, which helps to break a tie.">
+    <label data-tip={butting_tip}>
       <input
         type="checkbox"
         role="switch"
+        data-tip={butting_tip}
         checked={@setup.allows_butting}
         on.change={session.allow_butting(checked)}
       />
