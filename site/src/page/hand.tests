@@ -1,4 +1,4 @@
-import test_tabs { BrowserTab, becomes_true, css, wait }
+import test_tabs { BrowserTab, becomes_true, css, open_tab, wait }
 import ../picture/factions
 import ../viewer {
   brightness, color_at, colors_around, is_brown, look, open_world, point_at, resembles, twin_after,
@@ -96,6 +96,14 @@ test "a click on a dancer magnifies her and tells her story, until a click elsew
 
   point_at(tab, 48, 66)
   tab.pointer_down()
+  expect tab.count(css(".diary")) == 0
+}
+
+test "F follows a scout, and L lets her go" {
+  tab = open_tab("/")
+  tab.press("f")
+  expect tab.count(css(".diary")) == 1
+  tab.press("l")
   expect tab.count(css(".diary")) == 0
 }
 
