@@ -1,8 +1,10 @@
 import test_tabs { BrowserTab, becomes_true, css, open_tab, wait }
+import ../life/opening
 import ../picture/factions
 import ../viewer {
   brightness, color_at, colors_around, is_brown, look, open_world, point_at, resembles, twin_after,
 }
+import ./diary
 
 with test_tabs
 
@@ -104,6 +106,21 @@ test "F follows a scout, and L lets her go" {
   tab.press("f")
   expect tab.count(css(".diary")) == 1
   tab.press("l")
+  expect tab.count(css(".diary")) == 0
+}
+
+test "the keyboard reaches every scout's diary in either direction, while there's a debate" {
+  (keys, stride) = each(("f", 1), ("shift+f", -1))
+  tab = open_tab("/")
+  scouts = opening.first_world().debate.election.scouts
+  tab.press("f")
+  for presses in 0..=100 {
+    id = (presses * stride).floor_mod(100)
+    expect tab.texts(css(".diary")) == [diary.describe(id, scouts[id])]
+    tab.press(keys)
+  }
+
+  for key in ["l", "n", keys] { tab.press(key) }
   expect tab.count(css(".diary")) == 0
 }
 
