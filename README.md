@@ -5,7 +5,7 @@ A homeless swarm hangs from an apple bough, with three minutes of honey. Its hun
     stet run    # serves it at http://127.0.0.1:8080, for a browser that has WebGPU
 
 - **Hold a trunk** to hollow it out. Drag sideways to open or narrow the door, and up or down for the size. The button under each tree has sliders, and can fill the hollow in.
-- **Point at the cluster** for a lens, and **click a scout** to follow her and read what she has seen.
+- **Point at the cluster** for a lens, and **click a scout** to follow her and read what she has seen. F follows the next scout, Shift+F the one before, and L lets her go.
 - **Change the rules:** set the quorum, or forbid head-butts. **Experiments** has six setups for a class, and **Results** lists how each election ended. P pauses, and N calls a new swarm.
 
 ## The rules

@@ -14,11 +14,14 @@ import ./page/toolbar { Toolbar }
 import ./picture/scene { Scene }
 import ./rules/hollow { Site }
 
-type Shortcut = pause | new_swarm
+type Shortcut = pause | new_swarm | next_scout | previous_scout | let_go
 
 const commands = [
   Command { id: Shortcut.pause, label: "Pause or play", keys: "p" },
   Command { id: Shortcut.new_swarm, label: "New swarm", keys: "n" },
+  Command { id: Shortcut.next_scout, label: "Follow the next scout", keys: "f" },
+  Command { id: Shortcut.previous_scout, label: "Follow the previous scout", keys: "shift+f" },
+  Command { id: Shortcut.let_go, label: "Let her go", keys: "l" },
 ]
 
 var keyboard = shortcuts.Listener()
@@ -61,6 +64,9 @@ fn press_key(event: KeyEvent) {
   match shortcut {
     :pause => session.toggle_pause()
     :new_swarm => session.call_swarm()
+    :next_scout => hand.follow_another(1)
+    :previous_scout => hand.follow_another(-1)
+    :let_go => hand.let_go()
   }
 }
 

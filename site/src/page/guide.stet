@@ -27,5 +27,9 @@ pub view Guide() {
     <dd>
       "Point at the cluster for a lens. Click a scout to follow her, and the grass to let her go."
     </dd>
+    <dt>"Keys"</dt>
+    <dd>
+      "F follows the next scout, Shift+F the one before, and L lets her go. P pauses, and N calls a new swarm."
+    </dd>
   </dl>
 }

@@ -4,7 +4,7 @@ import ../life/chisel { Chisel }
 import ../life/stage
 import ../picture/lens { Lens }
 import ../picture/scene { Attention }
-import ../rules/election { ScoutId }
+import ../rules/election { ScoutId, scout_count }
 import ./session
 
 var pointing_at: Vec2? = none
@@ -24,6 +24,14 @@ fn place_lens() -> Lens? {
   at = try @pointing_at
   if is_on_cluster(at) { Lens { at, radius: 14 } } else { none }
 }
+
+// For the keyboard, which goes through the scouts by number.
+pub fn follow_another(stride: Int) {
+  if session.current.phase() != :debating { return }
+  @followed = if @followed is some(id) { (id + stride).floor_mod(scout_count) } else { 0 }
+}
+
+pub fn let_go() { @followed = none }
 
 fn is_on_cluster(at: Vec2) -> Bool {
   session.current.phase() == :debating and stage.depth_in_cluster(at) > 0
