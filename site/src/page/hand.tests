@@ -101,6 +101,23 @@ test "a click on a dancer magnifies her and tells her story, until a click elsew
   expect tab.count(css(".diary")) == 0
 }
 
+fn click_at(tab: BrowserTab, at: Vec2) {
+  point_at(tab, F64(at.x), F64(at.y))
+  tab.pointer_down()
+  tab.pointer_up()
+}
+
+test "a click on a scout in the open air follows her" {
+  set_time_limit(5m)
+  tab = open_world()
+  tab.click("Pause")
+  bodies = twin_after(0s).debate.bodies
+  id = bodies.find_where(body => body.at.x > 45 and chisel.site_at(body.at) is none)
+    else panic("nobody is in the open air")
+  click_at(tab, bodies[id].at)
+  expect tab.texts(css(".diary")).any(story => story.starts_with("Scout {id + 1} "))
+}
+
 test "F follows a scout, and L lets her go" {
   tab = open_tab("/")
   tab.press("f")
