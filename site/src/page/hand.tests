@@ -118,6 +118,34 @@ test "a click on a scout in the open air follows her" {
   expect tab.texts(css(".diary")).any(story => story.starts_with("Scout {id + 1} "))
 }
 
+test "a click follows the scout who is shown there, even through the lens" {
+  set_time_limit(5m)
+  tab = open_world()
+  tab.click("Pause")
+  debate = twin_after(0s).debate
+  var magnified = 0, held: Vec2? = none
+
+  // Going down the stage in strips puts many of them in the lens that follows the one before.
+  ids = List
+    .filled_by(100, id => id)
+    .sorted_by(id => ((debate.bodies[id].at.x / 4).floor(), debate.bodies[id].at.y))
+  for id in ids {
+    var shown = debate.bodies[id].at
+    if held is some(center) and (shown - center).length() < 9 {
+      shown = center + (shown - center) * 2.5
+      if (shown - center).length() > 7 { continue }  // The lens hides her.
+      magnified += 1
+    }
+
+    if chisel.site_at(shown) is not none { continue }
+    click_at(tab, shown)
+    expect tab.texts(css(".diary")) == [diary.describe(id, debate.election.scouts[id])]
+    held = debate.bodies[id].trail[1]
+  }
+
+  expect magnified >= 10
+}
+
 test "F follows a scout, and L lets her go" {
   tab = open_tab("/")
   tab.press("f")
