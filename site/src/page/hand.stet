@@ -7,6 +7,8 @@ import ../picture/scene { Attention }
 import ../rules/election { ScoutId, scout_count }
 import ./session
 
+const click_reach: F32 = 3
+
 var pointing_at: Vec2? = none
 var tool: Chisel? = none
 var carving_pointer = 0
@@ -37,6 +39,15 @@ fn is_on_cluster(at: Vec2) -> Bool {
   session.current.phase() == :debating and stage.depth_in_cluster(at) > 0
 }
 
+// Any click on the cluster finds the nearest scout. Elsewhere it has to be close to her.
+fn scout_shown_at(pointer: Vec2) -> ScoutId? {
+  if session.current.phase() != :debating { return none }
+  at = place_lens()?.seen_at(pointer) else pointer
+  debate = session.current.debate
+  id = try debate.nearest(at, _ => true)
+  if is_on_cluster(at) or (debate.bodies[id].at - at).length() < click_reach { id } else { none }
+}
+
 fn on_stage(event: PointerEvent) -> Vec2 {
   size = vec2(F32(event.width), F32(event.height)).max(vec2(1, 1))
   camera = scene.camera_for(size)
@@ -49,14 +60,15 @@ fn is_bystander(event: PointerEvent) -> Bool { @tool is not none and event.id !=
 pub fn press(event: PointerEvent) {
   if event.button != 0 or is_bystander(event) { return }
   at = on_stage(event)
+  @pointing_at = at
   if chisel.site_at(at) is some(site) and session.current.can_carve(site) {
     @tool = Chisel(site, session.current.setup.hollows.get(site), at)
     @carving_pointer = event.id
   } else {
-    @followed = if is_on_cluster(at) { session.current.debate.nearest(at, _ => true) } else { none }
+    @followed = scout_shown_at(at)
   }
 
-  move(event)
+  cut()
 }
 
 pub fn move(event: PointerEvent) {

@@ -15,6 +15,11 @@ pub fn Lens.camera(self) -> Camera2d {
   Camera2d { top_left: @at - @radius / power, size: vec2(2, 2) * (@radius / power) }
 }
 
+// The place in the world that's seen at this place on the stage.
+pub fn Lens.seen_at(self, at: Vec2) -> Vec2 {
+  if (at - @at).length() < @radius - shadow_width { @at + (at - @at) / power } else { at }
+}
+
 // Sets the magnified color in a rim, with a shadow around it.
 pub fn Lens.color_at(self, at: Vec2, magnified: Rgb, light: Light) -> Rgba {
   outside = (at - @at).length() - @radius + shadow_width
