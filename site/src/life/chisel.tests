@@ -23,3 +23,10 @@ test "dragging takes over from holding" {
   tool.move_to(vec2(500, 500))
   expect tool.hollow() == Hollow { liters: 10, exposure: 0 }
 }
+
+test "a hollow that was held past its limit shrinks as soon as it's dragged down" {
+  var tool = Chisel(:oak, Hollow { liters: 75, exposure: 10 }, vec2(60, 50))
+  tool.hold(6)
+  tool.move_to(vec2(60, 60))
+  expect tool.hollow().liters == 70
+}
