@@ -30,3 +30,17 @@ test "a hollow that was held past its limit shrinks as soon as it's dragged down
   tool.move_to(vec2(60, 60))
   expect tool.hollow().liters == 70
 }
+
+test "a drag starts from the hollow on view, however long it was held" (
+  start: Hollow,
+  quarter_seconds: u8,
+  across: i8,
+  down: i8,
+) {
+  var held = Chisel(:oak, start, Vec2.zero())
+  for _ in 0..quarter_seconds { held.hold(0.25) }
+  var fresh = Chisel(:oak, held.hollow(), Vec2.zero())
+  held.move_to(vec2(F32(across), F32(down)))
+  fresh.move_to(vec2(F32(across), F32(down)))
+  expect held.hollow() == fresh.hollow()
+}
