@@ -35,7 +35,8 @@ pub fn Chisel.new(site: Site, existing: Hollow?, at: Vec2) -> Chisel {
 }
 
 pub fn Chisel.hold(edit self, seconds: F32) {
-  if @drag is none { @seconds_held += seconds }
+  until_full = click_seconds + F32(most_liters - @start.liters) / liters_per_second
+  if @drag is none { @seconds_held = min(@seconds_held + seconds, until_full) }
 }
 
 pub fn Chisel.move_to(edit self, at: Vec2) {
