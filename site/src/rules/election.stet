@@ -77,6 +77,12 @@ pub fn Election.act(edit self, id: ScoutId, move: Move) {
     other == id or identical(@scouts[other], (old @scouts)[other])
   }
 
+  // Without this, an election that dropped a butt or a verdict would keep every other rule.
+  spec is_for_solid_tree = move is :watch(tree) | :visit(tree) and not (old @hollows).has(tree)
+  claim if old @outcome == :open and not is_for_solid_tree {
+    identical(@scouts[id], (old @scouts)[id].after(move))
+  }
+
   if @outcome != :open { return }
   if move is :watch(site) | :visit(site) and not @hollows.has(site) { return }
   @scouts[id].act(move)

@@ -69,6 +69,15 @@ pub spec fn Scout.follows_from(self, before: Scout) -> Bool {
   learns_inside and flies_there and backs_fairly
 }
 
+pub spec fn Scout.after(self, move: Move) -> Scout {
+  var moved = self
+  moved.act(move)
+  moved
+}
+
+// How many runs she would dance if she landed now.
+spec fn Scout.next_dance(self) -> Int { @zeal.ceil_div(zeal_per_run) }
+
 // Makes a move, unless it doesn't follow from what she's doing.
 pub fn Scout.act(edit self, move: Move) {
   claim @follows_from(old self)
@@ -90,6 +99,13 @@ pub fn Scout.act(edit self, move: Move) {
 
   claim if old @task is :dancing(_) and move == :get_butted {
     @task == :resting and @zeal < old @zeal
+  }
+
+  // Every dance runs down, and each return to her hollow shortens the next.
+  claim if old @task == :flying_home and move == :land { @runs_left == old @next_dance() }
+  claim if @task is :dancing(_) and move == :waggle { @runs_left == old @runs_left - 1 }
+  claim if old @backs is not none and old @task is :inspecting(_) and move is :judge(_) {
+    @next_dance() < old @next_dance()
   }
 
   match (@task, move) {
