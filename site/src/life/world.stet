@@ -77,6 +77,16 @@ pub fn World.step(edit self) {
     identical(@debate.election, old @debate.election)
   }
 
+  // The countdown to takeoff and dawn never stalls.
+  claim if old @debate.election.outcome != :open and @day.steps > 0 {
+    @day.steps_since_outcome == old @day.steps_since_outcome + 1
+  }
+
+  // Only the close of an election changes the class's results.
+  claim if old @debate.election.outcome != :open or @debate.election.outcome == :open {
+    identical(@chronicle.results, old @chronicle.results)
+  }
+
   claim if @day.steps > 0 { @chronicle.continues(old @chronicle, @debate.election) }
   claim if not old @is_wild { identical(@setup, old @setup) and not @is_wild }
 
@@ -121,10 +131,13 @@ pub fn World.hour(self) -> F32 {
 
 // ## What the viewer can do
 
-// It's the same swarm at the same moment, and an election that had closed is untouched.
+// It's the same swarm at the same moment, and an election that had closed is untouched. So are
+// the results, unless this closed one.
 spec fn World.keeps_swarm_of(self, before: World) -> Bool {
   @day == before.day
     and @chronicle.continues(before.chronicle, @debate.election)
+    and (@debate.election.outcome != before.debate.election.outcome
+      or identical(@chronicle.results, before.chronicle.results))
     and @debate.election.honey == before.debate.election.honey
     and (before.debate.election.outcome == :open
       or identical(@debate.election, before.debate.election))
@@ -141,6 +154,7 @@ spec fn World.offers(self, site: Site, wanted: Hollow?, before: World) -> Bool {
 
 pub fn World.start_over(edit self, take setup: Setup) {
   claim identical(@setup, setup) and @debate.election.outcome == :open
+  claim identical(@chronicle.results, old @chronicle.results)
 
   @is_wild = false
   @begin_day(setup)

@@ -23,6 +23,10 @@ pub fn Day.is_hushed(self, outcome: Outcome) -> Bool {
 
 pub fn Day.phase(self, outcome: Outcome) -> Phase {
   claim if result is :piping(site) | :flying(site) | :settled(site) { outcome == :chosen(site) }
+  claim if outcome is :chosen(site) and takeoff_step <= @steps_since_outcome < settling_step {
+    result == :flying(site)
+  }
+
   claim if outcome is :chosen(site) and @steps_since_outcome >= settling_step {
     result == :settled(site)
   }
