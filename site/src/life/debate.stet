@@ -123,6 +123,8 @@ fn Debate.step_scout(edit self, id: ScoutId) {
 
 // Tries a move, and gives her a goal and a time for the task that it leaves her with.
 fn Debate.act(edit self, id: ScoutId, move: Move) {
+  proved require move != :get_butted or @allows_butting
+
   @election.act(id, move)
   (goal, wait) = @plan(@task(id), @bodies[id].seat)
   (@bodies[id].goal, @bodies[id].wait) = (goal, wait)

@@ -50,6 +50,29 @@ test "butting settles a tie sooner" {
   expect steps_with < steps_without
 }
 
+// How many times a dancer loses zeal before the election ends.
+fn count_butts(sites: [Site], allows_butting: Bool, seed: Int) -> Int {
+  var debate = debate_over(sites.map(site => (site, fair)), seed, quorum: 40), butts = 0
+  debate.allows_butting = allows_butting
+  while debate.election.outcome == :open {
+    zeals =
+      debate.election.scouts.map(scout => if scout.task is :dancing(_) { scout.zeal } else { 0 })
+    debate.step()
+    for id, scout in debate.election.scouts {
+      if scout.zeal < zeals[id] { butts += 1 }
+    }
+  }
+
+  butts
+}
+
+test "a dancer is butted only if that's allowed and she has a rival" {
+  seed = each(0..5)
+  expect count_butts([:oak, :pine], true, seed) > 0
+  expect count_butts([:oak, :pine], false, seed) == 0
+  expect count_butts([:oak], true, seed) == 0
+}
+
 test "no scout flies behind the trees' placards, which start at 72" {
   var debate = debate_over([(:willow, excellent)], 5)
   while debate.election.outcome == :open {
