@@ -135,3 +135,23 @@ test "the bodies follow the election, however the viewer meddles" (script: Scrip
   set_time_limit(2m)
   expect_bodies_to_follow(script, seed)
 }
+
+// One who was stuck would go on counting toward the quorum.
+test "a scout finds her way out of any hollow, however it's reshaped around her" (
+  first: Hollow,
+  second: Hollow,
+  site: Site,
+  moment: u8,
+  seed: u8,
+) {
+  var debate = debate_over([(site, first)], seed, quorum: 40)
+  debate.act(0, :visit(site))
+  while debate.task(0) != :inspecting(site) { debate.step() }
+  var steps = 0
+  while debate.task(0) == :inspecting(site) {
+    if steps == Int(moment) * 2 { debate.carve(site, second) }
+    debate.step()
+    steps += 1
+    expect steps < 11 * steps_per_second
+  }
+}
