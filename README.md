@@ -8,6 +8,14 @@ A homeless swarm hangs from an apple bough, with three minutes of honey. Its hun
 - **Point at the cluster** for a lens, and **click a scout** to follow her and read what she has seen. F follows the next scout, Shift+F the one before, and L lets her go.
 - **Change the rules:** set the quorum, or forbid head-butts. **Experiments** has six setups for a class, and **Results** lists how each election ended. P pauses, and N calls a new swarm.
 
+## Questions for the owner
+
+The brief doesn't settle these. Please answer the first before a release.
+
+1. **Should a scout count toward the quorum before she backs the hollow?** Today everyone inside it or in its doorway counts, as "present together" suggests. So a swarm can leave for a tree whose placard says "0 for", as 81 of 100 did in "A hasty vote". It can also take a hollow that has just been ruined, as 16 of 20 did when that was done two scouts short of a quorum. Counting only backers would fit "enough support" better. But a hollow could then hold more than a quorum with no takeoff, and the experiments would need tuning again.
+2. **Should the viewer's work be kept?** Today a reload loses the hollows, the rules and the results, and an experiment replaces the hollows and the rules with no undo. Only the latest 100 results are kept. They could be saved in the browser, but a visit would no longer open on the same debate.
+3. **Should a result say that the viewer stepped in?** Today it has the quorum, the head-butts and the hollows as they were at the close. So "the oak was better" can name a hollow that was carved a second earlier, and the honey can run out "before 10 scouts met" though 15 had, under a higher quorum. Such elections could be marked.
+
 ## The rules
 
 These are proved of the election, in site/src/rules, for any order of moves by the scouts and the viewer.
@@ -15,24 +23,26 @@ These are proved of the election, in site/src/rules, for any order of moves by t
 1. **No scout dances for, or backs, a site that she hasn't inspected herself.** She learns of a hollow only from inside it. Nobody knows, backs or visits a hollow that has been filled in, so one that's carved there later is a new site.
 2. **Each scout backs at most one site.** Each tally is exactly the number of scouts who back that site, and the tallies and the undecided add up to all the scouts.
 3. **The swarm leaves only for a hollow that had a quorum inside it together.** No election stays open once a hollow has one, and a swarm whose honey has run out can't choose.
-4. **Support fades.** A backer's zeal for her site never rises, and it falls each time that she judges the hollow again or is butted. A butt ends her dance.
+4. **Support fades.** A backer's zeal for her site never rises, and it falls each time that she judges the hollow again or is butted. A butt ends her dance, each waggle uses up one of its runs, and each return to the hollow makes her next dance shorter. One who has given a site up can be won over again, with fresh zeal.
 5. **The viewer changes only what they touch.** Carving and setting the quorum change no scout, no other hollow and no honey. Filling in a hollow keeps the honey, the quorum, the other hollows and all that the scouts know of them, feel for them or are doing about them.
 6. **A closed election never changes.**
 
 These are proved of the world that plays the election out, in site/src/life.
 
 7. **A swarm chooses or starves within three minutes of its arrival,** by the world's clock, unless the viewer replaces it with a new one.
-8. **An open election has the viewer's hollows, quorum and rule on head-butts.** A closed one stays until the next swarm, and its chosen hollow can't be changed.
-9. **The chart's figures are the backers.** There's one count for each second and one at the close. Each is exact when it's taken, and is never rewritten.
-10. **The cloud is sent only to the door of a hollow that had a quorum.**
+8. **An open election has the viewer's hollows, quorum and rule on head-butts.** Nobody is butted while they're forbidden. A closed election stays until the next swarm, and its chosen hollow can't be changed.
+9. **The chart's figures are the backers.** There's one count for each second and one at the close. Each is exact when it's taken, and is never rewritten. The results change only when an election closes.
+10. **The cloud is sent only to the door of a hollow that had a quorum,** and the countdown to its takeoff never stalls.
 
 The proofs stop at those values, and don't rule out a panic. They say nothing of where a bee is, what's drawn or printed, or whether a control makes the right move. Ranges and indexes that aren't proved are checked at run time.
 
 The rest is only tested:
 
-- That scouts make their moves at all, and that dances get shorter as zeal fades.
-- That the bees and hollows follow the election while a viewer meddles at random: a scout who counts as inside is at the hollow, every backer has been there since it was carved, and there are as many scouts on the stage in each color as its tally says. Just the election's hollows are cut open, and each rim has its share of that election's quorum.
+- That scouts try their moves at all, that only rivals butt, and that nobody gets stuck in a hollow.
+- That a new result leaves the earlier ones as they were.
+- That the bees and hollows follow the election while a viewer meddles at random: a scout who counts as inside is within the hollow's walls or its doorway, none flies behind a placard, every backer has been there since it was carved, and there are as many scouts on the stage in each color as its tally says. Just the election's hollows are cut open, and each rim has its share of that election's quorum.
 - That no bee leaves with the cloud before takeoff, and that all of them go in at the chosen door.
+- That a click or the keyboard can follow a scout, that a second finger can't spoil a carving, and that a thumb can scroll to the toolbar.
 - That the controls reach the world, and that the placards, gauges, chart and results print its figures, before the close and after it.
 - That a patient swarm usually finds a clearly better hollow, a hasty one doesn't, and head-butts settle ties sooner. A swarm can choose badly, or starve.
 - What's drawn. Tests look for the trees, hollows, bees, ripples, sparks, trails, lens, cloud and comb on a software GPU. It hasn't been run on a real one.
@@ -40,9 +50,9 @@ The rest is only tested:
 ## Where the brief was silent
 
 - A hollow is best at 40 liters with no exposure. Scouts differ a little in their ratings, and grow less choosy as the honey goes.
-- Every scout inside a hollow or its doorway counts toward the quorum, even one on her first visit who hasn't decided. So "inside" can be more than "for".
 - Only scouts vote. The workers catch the ripples' light, but take no side.
-- A reshaped hollow is still the same site, and its backers find out at their next visit.
+- A reshaped hollow is still the same site, and its backers find out at their next visit. Walls that close in take the scouts inside along with them.
+- A press on a trunk carves, even if a scout is there. While one finger carves, the others are ignored.
 - Scouts in a hollow that's filled in stop counting at once, and fly out through the wood. The chart catches up at its next second.
 - If the viewer lowers the quorum so that several hollows meet it, the fullest wins, or else the nearest.
 - When an election ends, its hollows and tallies stay on view as they were at that moment. Later changes wait for the next swarm: the tree's placard says so, its button has the coming shape, and the trunk has that shape's outline. The chosen hollow can't be touched until then. Every swarm finds the hollows empty.
@@ -57,5 +67,7 @@ It's in site/src. rules/ has the election, in whole numbers. life/ plays it out 
     stet eval site/src/app.stet --for 2m 'tab = open_world(); wait(50s); viewer.photograph(tab, "debate")'
 
 The last line saves a picture in tmp/screenshots.
+
+The page's tests watch the opening debate, which any change to how scouts move will alter. life/opening.tests says what it has to show, and a bee may also come to cover a pixel that a test reads.
 
 The page uses Stet's look, data table, dialog, menus, toasts, tooltips, shortcuts and icons. It leaves out extra/zoomable, which would enlarge the canvas's pixels and take over the drag that carves. The lens draws the scene again instead.

@@ -11,7 +11,7 @@ pub view Guide() {
     </dd>
     <dt>"Ripples"</dt>
     <dd>
-      "Each waggle run may send a neighbor to see for herself. A better hollow gets a longer, livelier dance, but every dance is shorter than her last."
+      "Each waggle run may send a neighbor to see for herself. A better hollow gets a longer, livelier dance, but it's shorter each time that she repeats it."
     </dd>
     <dt>"Sparks"</dt>
     <dd>"A scout has butted a rival, which ends the rival's dance."</dd>
