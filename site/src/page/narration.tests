@@ -1,3 +1,5 @@
+import ../life/opening
+import ../life/world { run_until }
 import ../rules/hollow { Hollow }
 
 fn vote_with(oak: Int, pine: Int) -> Election {
@@ -25,3 +27,16 @@ test standing {
 expect describe_debate(Election(Map(), 20)) == "There's nowhere to live. Carve a hollow!"
 expect verdict(vote_with(0, 0), :pine) == "though the oak was better"
 expect verdict(vote_with(0, 0), :oak) == "and no hollow was better"
+
+test "a swarm that starves under a lowered quorum isn't told that so few never met" {
+  var wood = opening.first_world()
+  wood.set_quorum(40)
+  while Site.all.all(site => poll.tally(wood.debate.election.scouts, site).inside < 12) {
+    wood.step()
+  }
+
+  for site in Site.all { wood.fill_in(site) }
+  wood.set_quorum(10)
+  run_until(edit wood, :starved)
+  expect describe(wood) == "The honey ran out before any hollow won the vote."
+}
