@@ -1,5 +1,7 @@
+import ../life/meddler { Script }
 import ../life/opening
 import ../life/world { run_until }
+import ../rules/election { Quorum }
 import ../rules/hollow { Hollow }
 
 fn vote_with(oak: Int, pine: Int) -> Election {
@@ -37,6 +39,25 @@ test "a swarm that starves under a lowered quorum isn't told that so few never m
 
   for site in Site.all { wood.fill_in(site) }
   wood.set_quorum(10)
+  run_until(edit wood, :starved)
+  expect describe(wood) == "The honey ran out before any hollow won the vote."
+}
+
+// The rules at the close needn't be those of the debate, so the ending can't rest on them.
+test "every starved swarm has the same ending, whatever its rules have been" (
+  script: Script,
+  last_quorum: Quorum,
+) {
+  set_time_limit(2m)
+  var wood = opening.first_world()
+  for (meddling, seconds) in script {
+    meddler.meddle(edit wood, meddling)
+    for _ in 0..seconds * 60 { wood.step() }
+  }
+
+  if wood.debate.election.outcome != :open { wood.call_swarm() }
+  for site in Site.all { wood.fill_in(site) }
+  wood.set_quorum(last_quorum)
   run_until(edit wood, :starved)
   expect describe(wood) == "The honey ran out before any hollow won the vote."
 }
