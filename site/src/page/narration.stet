@@ -15,7 +15,7 @@ pub fn describe(world: World) -> Text {
     :piping(site) => "Quorum at the {site.name}! The scouts race home to rouse the cluster."
     :flying(site) => "The whole swarm takes off for the {site.name}."
     :settled(site) => "The swarm builds its comb in the {site.name}, {verdict(vote, site)}."
-    :starved => "The honey ran out before {vote.quorum} scouts met at one hollow."
+    :starved => "The honey ran out before any hollow won the vote."
   }
 }
 

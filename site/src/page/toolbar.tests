@@ -37,7 +37,7 @@ test "in a bare wood the swarm starves, and drops from the bough" {
   tab.click("8×")
   wait(27s)
   look(tab)
-  expect tab.is_visible("The honey ran out before 20 scouts met at one hollow.")
+  expect tab.is_visible("The honey ran out before any hollow won the vote.")
   expect not colors_around(tab, 20, 45, 2).any(is_brown)
 }
 
