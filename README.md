@@ -8,14 +8,6 @@ A homeless swarm hangs from an apple bough, with three minutes of honey. Its hun
 - **Point at the cluster** for a lens, and **click a scout** to follow her and read what she has seen. F follows the next scout, Shift+F the one before, and L lets her go.
 - **Change the rules:** set the quorum, or forbid head-butts. **Experiments** has six setups for a class, and **Results** lists how each election ended. P pauses, and N calls a new swarm.
 
-## Questions for the owner
-
-The brief doesn't settle these. Please answer the first before a release.
-
-1. **Should a scout count toward the quorum before she backs the hollow?** Today everyone inside it or in its doorway counts, as "present together" suggests. So a swarm can leave for a tree whose placard says "0 for", as 81 of 100 did in "A hasty vote". It can also take a hollow that has just been ruined, as 16 of 20 did when that was done two scouts short of a quorum. Counting only backers would fit "enough support" better. But a hollow could then hold more than a quorum with no takeoff, and the experiments would need tuning again.
-2. **Should the viewer's work be kept?** Today a reload loses the hollows, the rules and the results, and an experiment replaces the hollows and the rules with no undo. Only the latest 100 results are kept. They could be saved in the browser, but a visit would no longer open on the same debate.
-3. **Should a result say that the viewer stepped in?** Today it has the quorum, the head-butts and the hollows as they were at the close. So "the oak was better" can name a hollow that was carved a second earlier, and the honey can run out "before 10 scouts met" though 15 had, under a higher quorum. Such elections could be marked.
-
 ## The rules
 
 These are proved of the election, in site/src/rules, for any order of moves by the scouts and the viewer.
@@ -56,6 +48,7 @@ The rest is only tested:
 - Scouts in a hollow that's filled in stop counting at once, and fly out through the wood. The chart catches up at its next second.
 - If the viewer lowers the quorum so that several hollows meet it, the fullest wins, or else the nearest.
 - When an election ends, its hollows and tallies stay on view as they were at that moment. Later changes wait for the next swarm: the tree's placard says so, its button has the coming shape, and the trunk has that shape's outline. The chosen hollow can't be touched until then. Every swarm finds the hollows empty.
+- The viewer's work isn't kept. A reload starts afresh, without their hollows, rules or results. An experiment replaces the wood and the rules, with no undo. Results has the latest 100 elections.
 - Every visit opens on the same debate. Until the viewer changes a hollow or picks an experiment, each dawn brings new hollows. A click that leaves a hollow as it was isn't a change.
 
 ## The code
