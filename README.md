@@ -1,6 +1,6 @@
 # The Swarm Holds an Election
 
-A homeless swarm hangs from an apple bough, with three minutes of honey. Its hundred scouts search five trees, pace out the hollows that they find, and come home to dance. Each dance sends its tree's color rippling across the cluster, and may send a neighbor to see for herself. Dances fade, and rivals butt in. When enough scouts meet in one hollow, the whole cloud takes off and builds its comb there by nightfall. Another swarm comes at dawn.
+A homeless swarm hangs from an apple bough, with three minutes of honey. Its hundred scouts search five trees, pace out the hollows that they find, and come home to dance. Each dance sends its tree's color rippling across the cluster, and may send a neighbor to see for herself. Dances fade, and rivals butt in. When enough scouts meet in one hollow, and enough back it, the whole cloud takes off and builds its comb there by nightfall. Another swarm comes at dawn.
 
     stet run    # serves it at http://127.0.0.1:8080, for a browser that has WebGPU
 
@@ -14,7 +14,7 @@ These are proved of the election, in site/src/rules, for any order of moves by t
 
 1. **No scout dances for, or backs, a site that she hasn't inspected herself.** She learns of a hollow only from inside it. Nobody knows, backs or visits a hollow that has been filled in, so one that's carved there later is a new site.
 2. **Each scout backs at most one site.** Each tally is exactly the number of scouts who back that site, and the tallies and the undecided add up to all the scouts.
-3. **The swarm leaves only for a hollow that had a quorum inside it together.** No election stays open once a hollow has one, and a swarm whose honey has run out can't choose.
+3. **The swarm leaves only for a hollow that had a quorum inside it together and a quorum of backers at the same moment.** First-time visitors count as inside, and backers count wherever they are. No election stays open once a hollow has both. If lowering the quorum gives several hollows both, the one of them with the most inside wins, or else the nearest. A swarm whose honey has run out can't choose.
 4. **Support fades.** A backer's zeal for her site never rises, and it falls each time that she judges the hollow again or is butted. A butt ends her dance, each waggle uses up one of its runs, and each return to the hollow makes her next dance shorter. One who has given a site up can be won over again, with fresh zeal.
 5. **The viewer changes only what they touch.** Carving and setting the quorum change no scout, no other hollow and no honey. Filling in a hollow keeps the honey, the quorum, the other hollows and all that the scouts know of them, feel for them or are doing about them.
 6. **A closed election never changes.**
@@ -24,7 +24,7 @@ These are proved of the world that plays the election out, in site/src/life.
 7. **A swarm chooses or starves within three minutes of its arrival,** by the world's clock, unless the viewer replaces it with a new one.
 8. **An open election has the viewer's hollows, quorum and rule on head-butts.** Nobody is butted while they're forbidden. A closed election stays until the next swarm, and its chosen hollow can't be changed.
 9. **The chart's figures are the backers.** There's one count for each second and one at the close. Each is exact when it's taken, and is never rewritten. The results change only when an election closes.
-10. **The cloud is sent only to the door of a hollow that had a quorum,** and the countdown to its takeoff never stalls.
+10. **The cloud is sent only to the door of a hollow that had both quorums,** and the countdown to its takeoff never stalls.
 
 The proofs stop at those values, and don't rule out a panic. They say nothing of where a bee is, what's drawn or printed, or whether a control makes the right move. Ranges and indexes that aren't proved are checked at run time.
 
@@ -46,7 +46,7 @@ The rest is only tested:
 - A reshaped hollow is still the same site, and its backers find out at their next visit. Walls that close in take the scouts inside along with them.
 - A press on a trunk carves, even if a scout is there. While one finger carves, the others are ignored.
 - Scouts in a hollow that's filled in stop counting at once, and fly out through the wood. The chart catches up at its next second.
-- If the viewer lowers the quorum so that several hollows meet it, the fullest wins, or else the nearest.
+- A scout stops being inside as she makes up her mind.
 - When an election ends, its hollows and tallies stay on view as they were at that moment. Later changes wait for the next swarm: the tree's placard says so, its button has the coming shape, and the trunk has that shape's outline. The chosen hollow can't be touched until then. Every swarm finds the hollows empty.
 - The viewer's work isn't kept. A reload starts afresh, without their hollows, rules or results. An experiment replaces the wood and the rules, with no undo. Results has the latest 100 elections.
 - Every visit opens on the same debate. Until the viewer changes a hollow or picks an experiment, each dawn brings new hollows. A click that leaves a hollow as it was isn't a change.

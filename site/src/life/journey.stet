@@ -16,10 +16,11 @@ pub data Journey { arriving: F32, leaving: F32 = 0, starving: F32 = 0, door: Vec
 pub fn Journey.of(world: World) -> Journey {
   spec vote = world.debate.election
 
-  // The cloud sets off only for a door that had a quorum behind it, and bees drop only from hunger.
+  // The cloud sets off only for a hollow that had both quorums, and bees drop only from hunger.
   claim result.leaving == 0 or any site: Site {
     result.door == stage.door(site)
       and vote.scouts.count(scout => scout.task == :inspecting(site)) >= vote.quorum
+      and vote.scouts.count(scout => scout.backs == site) >= vote.quorum
   }
 
   claim result.starving == 0 or vote.honey == 0

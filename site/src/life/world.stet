@@ -105,9 +105,10 @@ pub fn World.step(edit self) {
 }
 
 pub fn World.phase(self) -> Phase {
+  spec vote = @debate.election
   claim if result is :flying(site) | :settled(site) {
-    @debate.election.scouts.count(scout => scout.task == :inspecting(site))
-      >= @debate.election.quorum
+    vote.scouts.count(scout => scout.task == :inspecting(site)) >= vote.quorum
+      and vote.scouts.count(scout => scout.backs == site) >= vote.quorum
   }
 
   @day.phase(@debate.election.outcome)

@@ -1,3 +1,4 @@
+import ../rules/poll
 import ./meddler { Meddling, meddle }
 import ./stage
 
@@ -9,6 +10,15 @@ pub fn world_with(sites: [Site]) -> World {
 
 pub fn run_until(edit world: World, phase: Phase) {
   while world.phase() != phase { world.step() }
+}
+
+// Runs until this many scouts are inside a hollow, and as many back it.
+fn run_until_ripe(edit world: World, site: Site, count: Int) {
+  loop {
+    tally = poll.tally(world.debate.election.scouts, site)
+    if tally.inside >= count and tally.backing >= count { return }
+    world.step()
+  }
 }
 
 // The phases from one dawn to the next.
@@ -36,10 +46,7 @@ test "the quorum can still be seen at its hollow a second after it forms" {
 
 test "the scouts also hold still when it's a lowered quorum that ends the election" {
   var world = world_with([:willow])
-  while world.debate.election.scouts.count(scout => scout.task is :inspecting(_)) < 5 {
-    world.step()
-  }
-
+  run_until_ripe(edit world, :willow, 5)
   places = world.debate.bodies.map(body => body.at)
   world.set_quorum(5)
   for _ in 0..60 { world.step() }
@@ -49,9 +56,7 @@ test "the scouts also hold still when it's a lowered quorum that ends the electi
 test "scouts who make a quorum in a hollow that has just been shrunk are inside it" {
   var world = world_with([])
   world.carve(:oak, Hollow { liters: 70, exposure: 0 })
-  while world.debate.election.scouts.count(scout => scout.task is :inspecting(_)) < 10 {
-    world.step()
-  }
+  run_until_ripe(edit world, :oak, 10)
 
   // This one reaches 2.7 above and below the heart.
   world.carve(:oak, Hollow { liters: 10, exposure: 0 })

@@ -15,9 +15,13 @@ pub view Guide() {
     </dd>
     <dt>"Sparks"</dt>
     <dd>"A scout has butted a rival, which ends the rival's dance."</dd>
+    <dt>"Quorum"</dt>
+    <dd>
+      "A hollow wins as soon as a quorum of scouts are inside it together, and a quorum back it. First-time visitors count as inside, and backers count wherever they are."
+    </dd>
     <dt>"Rims"</dt>
     <dd>
-      "A hollow's rim fills with color as scouts gather in it. When it's full there's a quorum, and the swarm takes off."
+      "A hollow's rim fills with color as scouts gather in it. When it's full there's a quorum inside, but the swarm takes off only if it has enough backers too."
     </dd>
     <dt>"Carve"</dt>
     <dd>

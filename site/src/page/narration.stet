@@ -28,15 +28,14 @@ fn describe_debate(vote: Election) -> Text {
     return "Scouts are searching the wood, and none has a hollow to dance for."
   }
 
-  if next_most == 0 {
-    return "Only the {first.name} has backers. It needs {vote.quorum} scouts inside at once."
-  }
+  goal = "A win takes {vote.quorum} backers, and {vote.quorum} scouts inside at once."
+  if next_most == 0 { return "Only the {first.name} has backers. {goal}" }
 
   if most - next_most < clear_lead {
     return "The {first.name} and the {second.name} are neck and neck."
   }
 
-  "The {first.name} leads the {second.name}. It needs {vote.quorum} scouts inside at once."
+  "The {first.name} leads the {second.name}. {goal}"
 }
 
 fn verdict(vote: Election, site: Site) -> Text {

@@ -21,9 +21,9 @@ fn standing(oak: Int, pine: Int) -> Text { describe_debate(vote_with(oak, pine))
 
 test standing {
   0, 0 => "Scouts are searching the wood, and none has a hollow to dance for."
-  0, 1 => "Only the pine has backers. It needs 20 scouts inside at once."
+  0, 1 => "Only the pine has backers. A win takes 20 backers, and 20 scouts inside at once."
   5, 2 => "The oak and the pine are neck and neck."
-  2, 6 => "The pine leads the oak. It needs 20 scouts inside at once."
+  2, 6 => "The pine leads the oak. A win takes 20 backers, and 20 scouts inside at once."
 }
 
 expect describe_debate(Election(Map(), 20)) == "There's nowhere to live. Carve a hollow!"

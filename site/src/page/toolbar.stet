@@ -10,7 +10,7 @@ import ./session
 
 // Each goes on its label for the pointer, and on its field for the keyboard.
 const quorum_tip =
-  "How many scouts must be inside one hollow at once. A few decide quickly, and many decide well."
+  "How many scouts must be inside one hollow at once, and how many must back it. A few decide quickly, and many decide well."
 
 const butting_tip =
   "Scouts butt rival dancers to cut their dances short, which helps to break a tie."

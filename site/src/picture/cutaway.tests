@@ -12,8 +12,9 @@ fn expect_hollows_to_follow(script: Script, seed: Int) {
       expect cut.cavity == stage.cavity(site, shape)
       expect (cut.turnout * F32(vote.quorum) - F32(inside)).abs() < 0.001
 
-      // A full rim tells the class that it's over, and a comb that this is the home.
-      if vote.outcome is not :chosen(_) { expect cut.turnout < 1 }
+      // A full rim with enough backers tells the class that it's over, and a comb marks the home.
+      is_backed = vote.scouts.count(scout => scout.backs == site) >= vote.quorum
+      if vote.outcome is not :chosen(_) and is_backed { expect cut.turnout < 1 }
       if vote.outcome == :chosen(site) { expect cut.turnout >= 1 } else { expect cut.comb == 0 }
     }
   })

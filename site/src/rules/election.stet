@@ -20,12 +20,16 @@ pub type Election {
   pub readonly honey: Grams = full_honey,
   pub readonly outcome: Outcome = :open,
 } where scouts.size == scout_count
-  // A home is chosen when a quorum is inside it together, and neither sooner nor later.
+  // A home is chosen when it has a quorum inside and a quorum of backers, neither sooner nor later.
   claim if @outcome is :chosen(site) {
-    @hollows.has(site) and @scouts.count(scout => scout.task == :inspecting(site)) >= @quorum
+    @hollows.has(site)
+      and @scouts.count(scout => scout.task == :inspecting(site)) >= @quorum
+      and @scouts.count(scout => scout.backs == site) >= @quorum
   }
   claim if @outcome == :open {
-    every site: Site { count_inside(@scouts, site) < @quorum }
+    every site: Site {
+      count_inside(@scouts, site) < @quorum or count_backers(@scouts, site) < @quorum
+    }
   }
   claim (@outcome == :starved) == (@honey == 0)
   // Nobody knows, backs or visits a hollow that isn't there.
@@ -69,7 +73,18 @@ fn count_inside(scouts: [Scout], site: Site) -> Int {
   scouts.count(scout => scout.task == :inspecting(site))
 }
 
-// Has one scout make a move. If that completes a quorum, the election is over.
+fn count_backers(scouts: [Scout], site: Site) -> Int {
+  claim result == scouts.count(scout => scout.backs == site)
+
+  scouts.count(scout => scout.backs == site)
+}
+
+// Those inside needn't back it yet, and its backers may be anywhere.
+fn can_win(scouts: [Scout], site: Site, quorum: Quorum) -> Bool {
+  count_inside(scouts, site) >= quorum and count_backers(scouts, site) >= quorum
+}
+
+// Has one scout make a move. If that gives a hollow both of its quorums, the election is over.
 pub fn Election.act(edit self, id: ScoutId, move: Move) {
   claim if old @outcome != :open { identical(self, old self) }
   claim identical(@hollows, old @hollows) and @quorum == old @quorum and @honey == old @honey
@@ -85,13 +100,16 @@ pub fn Election.act(edit self, id: ScoutId, move: Move) {
 
   if @outcome != :open { return }
   if move is :watch(site) | :visit(site) and not @hollows.has(site) { return }
+  task_before = @scouts[id].task
   @scouts[id].act(move)
-  if @scouts[id].task is :inspecting(site) and count_inside(@scouts, site) >= @quorum {
+
+  // She adds to a hollow's crowd as she enters it, and to its backers as she leaves.
+  if task_before is :flying_to(site) | :inspecting(site) and can_win(@scouts, site, @quorum) {
     @outcome = :chosen(site)
   }
 }
 
-// A lower quorum may already be met at several hollows. The fullest wins, or else the nearest.
+// A lower quorum may let several hollows win. The fullest of those does, or else the nearest.
 pub fn Election.set_quorum(edit self, quorum: Quorum) {
   claim if old @outcome == :open { @quorum == quorum } else { identical(self, old self) }
   claim identical(@scouts, old @scouts) and identical(@hollows, old @hollows)
@@ -99,14 +117,14 @@ pub fn Election.set_quorum(edit self, quorum: Quorum) {
   claim if old @outcome == :open and @outcome is :chosen(winner) {
     every other: Site {
       lead = count_inside(@scouts, winner) - count_inside(@scouts, other)
-      lead > 0 or (lead == 0 and Int(winner) <= Int(other))
+      not can_win(@scouts, other, quorum) or lead > 0 or (lead == 0 and Int(winner) <= Int(other))
     }
   }
 
   if @outcome != :open { return }
   @quorum = quorum
-  if Site.all.max_by(site => count_inside(@scouts, site)) is some(fullest)
-      and count_inside(@scouts, fullest) >= quorum {
+  contenders = Site.all.filter(site => can_win(@scouts, site, quorum))
+  if contenders.max_by(site => count_inside(@scouts, site)) is some(fullest) {
     @outcome = :chosen(fullest)
   }
 }
