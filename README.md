@@ -32,7 +32,7 @@ The rest is only tested:
 
 - That scouts try their moves at all, that only rivals butt, and that nobody gets stuck in a hollow.
 - That a new result leaves the earlier ones as they were.
-- That the bees and hollows follow the election while a viewer meddles at random: a scout who counts as inside is within the hollow's walls or its doorway, none flies behind a placard, every backer has been there since it was carved, and there are as many scouts on the stage in each color as its tally says. Just the election's hollows are cut open, and each rim has its share of that election's quorum.
+- That the bees and hollows follow the election while a viewer meddles at random: a scout who counts as inside is within the hollow's walls or its doorway, none flies behind a placard, every backer has been there since it was carved, and there are as many scouts on the stage in each color as its tally says. Just the election's hollows are cut open, and each rim has its share of that election's quorum. After the close, only the winner has a whole ring of its color.
 - That no bee leaves with the cloud before takeoff, and that all of them go in at the chosen door.
 - That a click or the keyboard can follow a scout, that a second finger can't spoil a carving, and that a thumb can scroll to the toolbar.
 - That the controls reach the world, and that the placards, gauges, chart and results print its figures, before the close and after it.
@@ -47,6 +47,7 @@ The rest is only tested:
 - A press on a trunk carves, even if a scout is there. While one finger carves, the others are ignored.
 - Scouts in a hollow that's filled in stop counting at once, and fly out through the wood. The chart catches up at its next second.
 - A scout stops being inside as she makes up her mind.
+- Rims and gauges show the scouts inside, and stop at full. A full hollow's placard has the true number inside, and how many more backers it needs. If it's full at the close and isn't chosen, its rim and gauge turn gray, and its placard says that it lost.
 - When an election ends, its hollows and tallies stay on view as they were at that moment. Later changes wait for the next swarm: the tree's placard says so, its button has the coming shape, and the trunk has that shape's outline. The chosen hollow can't be touched until then. Every swarm finds the hollows empty.
 - The viewer's work isn't kept. A reload starts afresh, without their hollows, rules or results. An experiment replaces the wood and the rules, with no undo. Results has the latest 100 elections.
 - Every visit opens on the same debate. Until the viewer changes a hollow or picks an experiment, each dawn brings new hollows. A click that leaves a hollow as it was isn't a change.

@@ -83,6 +83,7 @@ canvas.carvable { cursor: crosshair; }
 
 .gauge { height: 0.5em; border-radius: 0.25em; background: rgb(255 255 255 / 0.16); overflow: hidden; }
 .gauge > div { height: 100%; background: var(--faction); }
+.passed-over .gauge > div { background: #8c8c8c; }
 
 .toolbar { display: flex; flex-wrap: wrap; align-items: center; gap: 0.5rem 1.5rem; padding: 0.5rem 0.75rem; }
 .toolbar > label { display: flex; align-items: center; gap: 0.5rem; white-space: nowrap; }

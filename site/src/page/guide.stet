@@ -21,7 +21,7 @@ pub view Guide() {
     </dd>
     <dt>"Rims"</dt>
     <dd>
-      "A hollow's rim fills with color as scouts gather in it. When it's full there's a quorum inside, but the swarm takes off only if it has enough backers too."
+      "A hollow's rim fills with color as scouts gather in it. When it's full there's a quorum inside, but the swarm takes off only if it has enough backers too. A full rim that loses turns gray."
     </dd>
     <dt>"Carve"</dt>
     <dd>

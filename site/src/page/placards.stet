@@ -2,7 +2,7 @@
 import ../life/stage
 import ../life/world { Change }
 import ../picture/factions
-import ../rules/election { full_honey, scout_count }
+import ../rules/election { Election, full_honey, scout_count }
 import ../rules/hollow { Site }
 import ../rules/poll
 import ./chart { Chart }
@@ -20,6 +20,7 @@ pub view SitePlacard(site: Site) {
   <section
     class="placard site {site.name}"
     class.chosen={@outcome == :chosen(site)}
+    class.passed-over={session.current.debate.election.has_passed_over(site)}
     style.--left="{stage.trunk(site).heart.x / stage.size.x * 100}%"
     style.--faction="rgb({red} {green} {blue})"
   >
@@ -29,10 +30,7 @@ pub view SitePlacard(site: Site) {
     </header>
     if session.current.debate.election.hollows.has(site) {
       <Gauge value={@tally.inside} most={@quorum}/>
-      <p class="inside">
-        "{@tally.inside} of {@quorum} "
-        if @outcome == :open { "inside" } else { "at the close" }
-      </p>
+      <p class="inside">{describe_turnout(session.current.debate.election, site)}</p>
     } else if @waiting is none {
       <p class="invitation">"Hold the trunk to hollow it out."</p>
     }
@@ -41,6 +39,19 @@ pub view SitePlacard(site: Site) {
     }
     <Workbench site={site}/>
   </section>
+}
+
+// A full gauge isn't a win, so the placard of one that hasn't won says why.
+fn describe_turnout(vote: Election, site: Site) -> Text {
+  tally = poll.tally(vote.scouts, site)
+  (inside, lacking) = (tally.inside, vote.quorum - tally.backing)
+  match vote.outcome {
+    :open if inside < vote.quorum => "{inside} of {vote.quorum} inside"
+    :open => "{inside} inside, but needs {lacking.with_noun("more backer", "more backers")}"
+    _ if not vote.has_passed_over(site) => "{inside} of {vote.quorum} at the close"
+    :chosen(winner) if lacking <= 0 => "Lost to the {winner.name}, with {inside} inside"
+    else => "Lost with {inside} inside, {lacking.with_noun("backer", "backers")} short"
+  }
 }
 
 table verb(change: Change) -> Str {
@@ -65,5 +76,5 @@ pub view SwarmPlacard() {
 }
 
 view Gauge(value: Int, most: Int) {
-  <div class="gauge"><div style.width="{F64(value) * 100 / F64(most)}%"></div></div>
+  <div class="gauge"><div style.width="{F64(min(value, most)) * 100 / F64(most)}%"></div></div>
 }

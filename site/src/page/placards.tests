@@ -1,4 +1,6 @@
+import shading
 import test_tabs { BrowserTab, becomes_true, css, wait }
+import ../rules/election { election_with }
 import ../viewer { brightness, color_at, look, open_world, resembles, twin_after }
 
 test "the placards count the scouts as they are" with test_tabs {
@@ -134,4 +136,48 @@ test "the gauges follow the viewer's quorum, and each placard has its bees' colo
 fn filled_share(tab: BrowserTab, placard: Str) -> F64 {
   tab.bounding_box(css(".{placard} .gauge > div")).width
     / tab.bounding_box(css(".{placard} .gauge")).width
+}
+
+test "a crowd with no backers is told how many it needs, and has lost once the honey is gone" {
+  var vote = election_with([(:oak, 5, 0)])
+  vote.set_quorum(3)
+  expect describe_turnout(vote, :oak) == "5 inside, but needs 3 more backers"
+  vote.eat(full_honey)
+  expect describe_turnout(vote, :oak) == "Lost with 5 inside, 3 backers short"
+}
+
+fn turnout_when_lowered_to(quorum: Int, site: Site) -> Text {
+  var vote = election_with([(:oak, 9, 4), (:pine, 6, 12), (:willow, 7, 5)])
+  vote.set_quorum(quorum)
+  describe_turnout(vote, site)
+}
+
+test turnout_when_lowered_to {
+  7, :oak    => "9 inside, but needs 3 more backers"
+  7, :pine   => "6 of 7 inside"
+  7, :willow => "7 inside, but needs 2 more backers"
+  6, :pine   => "6 of 6 at the close"
+  5, :oak    => "Lost with 9 inside, 1 backer short"
+  5, :pine   => "Lost to the willow, with 6 inside"
+  5, :willow => "7 of 5 at the close"
+}
+
+test "a full rim and gauge wait for backers, and turn gray if the hollow loses" with test_tabs {
+  set_time_limit(5m)
+  tab = open_world()
+  wait(14s)
+  tab.click("Pause")
+  tab.type("Quorum", "9")
+  look(tab)
+  expect tab.texts(css(".oak :is(.backing, .inside)"))
+    == ["8 for", "9 inside, but needs 1 more backer"]
+  expect filled_share(tab, "oak") == 1 and tab.count(css(".chosen, .passed-over")) == 0
+  expect resembles(color_at(tab, 62.5, 43.6), factions.color(:oak))
+
+  tab.type("Quorum", "6")
+  look(tab)
+  expect tab.texts(css(".chosen h2")) == ["Oak"] and tab.texts(css(".passed-over h2")) == ["Willow"]
+  expect tab.texts(css(".willow .inside")) == ["Lost with 7 inside, 1 backer short"]
+  expect filled_share(tab, "oak") == 1 and filled_share(tab, "willow") == 1
+  expect resembles(color_at(tab, 146.5, 58.1), shading.white)
 }

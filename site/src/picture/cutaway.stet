@@ -13,11 +13,13 @@ import ./pattern { noise }
 const sapwood = srgb(0xf0cf98)
 const heartwood = srgb(0x4a2c18)
 const daylight = srgb(0x9fb4c0)
+const ash = srgb(0x8c8c8c)
 const rim_width: F32 = 0.75
 
 // The rim takes on the site's color, clockwise, as `turnout` goes from 0 to a quorum at 1.
+// A full one that `has_lost` turns gray, so that only the winner ends with a whole ring of color.
 // As `comb` goes from 0 to 1, a honeycomb grows from the ceiling to the floor.
-pub data Cutaway { cavity: Cavity, color: Rgb, draft: F32, turnout: F32, comb: F32 }
+pub data Cutaway { cavity: Cavity, color: Rgb, draft: F32, turnout: F32, has_lost: Bool, comb: F32 }
 
 pub fn all_in(world: World) -> List<Cutaway> {
   election = world.debate.election
@@ -26,7 +28,8 @@ pub fn all_in(world: World) -> List<Cutaway> {
     cavity: stage.cavity(site, hollow),
     color: factions.color(site),
     draft: F32(hollow.exposure) / 100,
-    turnout: F32(poll.tally(election.scouts, site).inside) / F32(election.quorum),
+    turnout: min(F32(poll.tally(election.scouts, site).inside) / F32(election.quorum), 1),
+    has_lost: election.has_passed_over(site),
     comb: if election.outcome == :chosen(site) { comb } else { 0 },
   })
 }
@@ -47,6 +50,7 @@ pub fn Cutaway.color_at(self, at: Vec2, light: Light) -> Rgba {
 }
 
 fn Cutaway.rim(self, offset: Vec2, light: Light) -> Rgb {
+  if @has_lost { return light.on(ash) }
   turn = fract(offset.x.atan2(0.0001 - offset.y) / tau)
   if turn < @turnout { @color * (1 - light.night * 0.6) } else { light.on(sapwood) }
 }

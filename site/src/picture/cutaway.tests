@@ -10,12 +10,18 @@ fn expect_hollows_to_follow(script: Script, seed: Int) {
       cut = drawn.first_where(one => one.color == factions.color(site)) else panic("it isn't drawn")
       inside = vote.scouts.count(scout => scout.task == :inspecting(site))
       expect cut.cavity == stage.cavity(site, shape)
-      expect (cut.turnout * F32(vote.quorum) - F32(inside)).abs() < 0.001
+      expect (cut.turnout * F32(vote.quorum) - F32(min(inside, vote.quorum))).abs() < 0.001
 
       // A full rim with enough backers tells the class that it's over, and a comb marks the home.
       is_backed = vote.scouts.count(scout => scout.backs == site) >= vote.quorum
       if vote.outcome is not :chosen(_) and is_backed { expect cut.turnout < 1 }
       if vote.outcome == :chosen(site) { expect cut.turnout >= 1 } else { expect cut.comb == 0 }
+
+      // After the close, only the winner has a whole ring of its color.
+      light = Light(wood, 0.1)
+      is_ringed = cut.rim(vec2(-0.01, -1), light) == cut.color * (1 - light.night * 0.6)
+      expect is_ringed
+        == (vote.outcome == :chosen(site) or (vote.outcome == :open and inside >= vote.quorum))
     }
   })
 }
@@ -49,5 +55,6 @@ test rim_with {
   1, 4   => "##......"
   3, 4   => "######.."
   4, 4   => "########"
+  3, 2   => "########"
   20, 40 => "####...."
 }

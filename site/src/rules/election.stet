@@ -66,6 +66,11 @@ pub fn Election.better_than(self, site: Site) -> Site? {
 
 pub fn Election.quality_at(self, site: Site) -> Percent { @hollows.get(site)?.quality() else 0 }
 
+// Whether the election closed without choosing this hollow, though it had a quorum inside.
+pub fn Election.has_passed_over(self, site: Site) -> Bool {
+  @outcome != :open and @outcome != :chosen(site) and count_inside(@scouts, site) >= @quorum
+}
+
 fn count_inside(scouts: [Scout], site: Site) -> Int {
   // The claims above count with this too, so it needs its own.
   claim result == scouts.count(scout => scout.task == :inspecting(site))
