@@ -6,7 +6,7 @@ A homeless swarm hangs from an apple bough, with three minutes of honey. Its hun
 
 - **Hold a trunk** to hollow it out. Drag sideways to open or narrow the door, and up or down for the size. The button under each tree has sliders, and can fill the hollow in.
 - **Point at the cluster** for a lens, and **click a scout** to follow her and read what she has seen. F follows the next scout, Shift+F the one before, and L lets her go.
-- **Change the rules:** set the quorum, or forbid head-butts. **Experiments** has six setups for a class, and **Results** lists how each election ended. P pauses, and N calls a new swarm.
+- **Change the rules:** set the quorum, or forbid head-butts. **Experiments** has six setups for a class, and **Results** lists how each election ended, and whether you stepped in. P pauses, and N calls a new swarm.
 
 ## The rules
 
@@ -25,6 +25,7 @@ These are proved of the world that plays the election out, in site/src/life.
 8. **An open election has the viewer's hollows, quorum and rule on head-butts.** Nobody is butted while they're forbidden. A closed election stays until the next swarm, and its chosen hollow can't be changed.
 9. **The chart's figures are the backers.** There's one count for each second and one at the close. Each is exact when it's taken, and is never rewritten. The results change only when an election closes.
 10. **The cloud is sent only to the door of a hollow that had both quorums,** and the countdown to its takeoff never stalls.
+11. **A result says that the viewer stepped in exactly when its hollows or rules changed during its debate,** which runs from the end of the swarm's arrival to the close. A change that's put back counts, and so does one that closes the election. An action that changes nothing doesn't, and a change after the close marks neither that election nor the next.
 
 The proofs stop at those values, and don't rule out a panic. They say nothing of where a bee is, what's drawn or printed, or whether a control makes the right move. Ranges and indexes that aren't proved are checked at run time.
 

@@ -91,6 +91,7 @@ canvas.carvable { cursor: crosshair; }
 .quorum { min-width: 5.2em; }
 
 dialog { width: 52rem; max-width: calc(100vw - 2rem); }
+dialog:has(.results) { width: 60rem; }
 .results { max-height: 55dvh; }
 .guide { display: grid; grid-template-columns: auto 1fr; gap: 0.6rem 1rem; }
 .guide dt { font-weight: 600; color: var(--honey); }

@@ -24,13 +24,15 @@ pub data Result {
   outcome: Outcome,
   missed: Site?,
   seconds: Int,
+  is_steered: Bool,
 }
 
-// There's a sample for each second of the debate.
+// There's a sample for each second of the debate. It `is_steered` once the viewer has stepped in.
 pub data Chronicle {
   samples: List<Sample> = [],
   results: List<Result> = [],
   is_closed: Bool = false,
+  is_steered: Bool = false,
 }
 
 // No earlier sample has been rewritten, and each new one is a true count of the backers.
@@ -44,19 +46,20 @@ pub spec fn Chronicle.continues(self, before: Chronicle, vote: Election) -> Bool
   }
 }
 
-pub fn Chronicle.turn_page(edit self) { (@samples, @is_closed) = ([], false) }
+pub fn Chronicle.turn_page(edit self) { (@samples, @is_closed, @is_steered) = ([], false, false) }
 
 pub fn Chronicle.note(edit self, debate: Debate) {
   spec has_ended = debate.election.outcome != :open
   spec is_due =
     not old @is_closed and (has_ended or old @samples.size <= debate.steps / steps_per_second)
-  claim @is_closed == (old @is_closed or has_ended)
+  claim @is_closed == (old @is_closed or has_ended) and @is_steered == old @is_steered
   claim @samples.size == old @samples.size + if is_due { 1 } else { 0 }
   claim @continues(old self, debate.election)
   claim if is_due and has_ended {
     @results.last() is some(last)
       and last.outcome == debate.election.outcome
       and last.quorum == debate.election.quorum
+      and last.is_steered == @is_steered
   } else {
     identical(@results, old @results)
   }
@@ -81,6 +84,7 @@ fn Chronicle.add_result(edit self, debate: Debate, seconds: Int) {
     outcome: vote.outcome,
     missed: if vote.outcome is :chosen(site) { vote.better_than(site) } else { none },
     seconds,
+    is_steered: @is_steered,
   })
 
   if @results.size > most_results { @results.remove(0) }

@@ -43,6 +43,18 @@ pub type World {
     @chronicle.samples.size == @debate.steps / day.steps_per_second + 1
       or (@day.steps == 0 and @chronicle.samples.is_empty())
   }
+  // An election is steered just if its hollows or rules changed during its debate, by whatever
+  // method, and its result says so.
+  claim if @day.steps < day.arrival_steps { not @chronicle.is_steered }
+  claim every pub method {
+    if @day.steps > 0 {
+      steps_in = old @day.phase(@debate.election.outcome) == :debating and @setup != old @setup
+      @chronicle.is_steered == (old @chronicle.is_steered or steps_in)
+    }
+  }
+  claim if @chronicle.is_closed {
+    @chronicle.results.last() is some(last) and last.is_steered == @chronicle.is_steered
+  }
 
 pub fn World.new(take setup: Setup, seed: Int) -> World {
   World { debate: open_debate(setup, seed), setup, seed }
@@ -153,6 +165,11 @@ spec fn World.offers(self, site: Site, wanted: Hollow?, before: World) -> Bool {
   }
 }
 
+// This comes before the change itself, which may close the election.
+fn World.step_in(edit self) {
+  if @phase() == :debating { @chronicle.is_steered = true }
+}
+
 pub fn World.start_over(edit self, take setup: Setup) {
   claim identical(@setup, setup) and @debate.election.outcome == :open
   claim identical(@chronicle.results, old @chronicle.results)
@@ -184,6 +201,7 @@ pub fn World.carve(edit self, site: Site, hollow: Hollow) {
     and identical(@debate.election.scouts, old @debate.election.scouts)
 
   if not @can_carve(site) or @setup.hollows.get(site) == hollow { return }
+  @step_in()
   @is_wild = false
   @setup.hollows[site] = hollow
   @debate.carve(site, hollow)
@@ -200,6 +218,7 @@ pub fn World.fill_in(edit self, site: Site) {
   }
 
   if not @can_carve(site) { return }
+  if @setup.hollows.has(site) { @step_in() }
   @is_wild = false
   _ = @setup.hollows.swap_remove(site)
   @debate.election.fill_in(site)
@@ -210,6 +229,7 @@ pub fn World.set_quorum(edit self, quorum: Quorum) {
   claim @keeps_swarm_of(old self)
     and identical(@debate.election.scouts, old @debate.election.scouts)
 
+  if quorum != @setup.quorum { @step_in() }
   @setup.quorum = quorum
   @debate.election.set_quorum(quorum)
   @chronicle.note(@debate)
@@ -219,5 +239,6 @@ pub fn World.allow_butting(edit self, allows: Bool) {
   claim identical(@setup, Setup { ..old @setup, allows_butting: allows })
   claim @keeps_swarm_of(old self) and identical(@debate.election, old @debate.election)
 
+  if allows != @setup.allows_butting { @step_in() }
   (@setup.allows_butting, @debate.allows_butting) = (allows, allows)
 }

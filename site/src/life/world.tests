@@ -1,5 +1,6 @@
+import ../rules/election { election_with }
 import ../rules/poll
-import ./meddler { Meddling, meddle }
+import ./meddler { Meddling, Script, busy_script, meddle }
 import ./stage
 
 pub const snug = Hollow { liters: 40, exposure: 10 }
@@ -157,4 +158,74 @@ test "however the viewer meddles, an open election has the hollows and quorum th
     expect vote.outcome != :open
       or (vote.hollows == world.setup.hollows and vote.quorum == world.setup.quorum)
   }
+}
+
+fn marks_of(world: World) -> List<Bool> { world.chronicle.results.map(past => past.is_steered) }
+
+// Whether the viewer is said to have stepped in, for this swarm and for the next.
+fn marks_after(phase: Phase, meddlings: [Meddling]) -> List<Bool> {
+  var world = world_with([:pine])
+  run_until(edit world, phase)
+  for meddling in meddlings { meddle(edit world, meddling) }
+  while world.chronicle.results.size < 2 { world.step() }
+  marks_of(world)
+}
+
+const drafty = Hollow { liters: 40, exposure: 30 }
+
+test marks_after {
+  :debating, []                                        => [false, false]
+  :debating, [:carve(:oak, snug)]                      => [true, false]
+  :debating, [:carve(:pine, drafty), :carve(:pine, snug)] => [true, false]
+  :debating, [:fill_in(:pine)]                         => [true, false]
+  :debating, [:set_quorum(21), :set_quorum(20)]        => [true, false]
+  :debating, [:allow_butting(false), :allow_butting(true)] => [true, false]
+  :debating, [:carve(:pine, snug), :fill_in(:oak)]     => [false, false]
+  :debating, [:set_quorum(20), :allow_butting(true)]   => [false, false]
+  :debating, [:set_quorum(9), :call_swarm]             => [false, false]
+  :arriving, [:carve(:oak, snug), :fill_in(:pine)]     => [false, false]
+  :arriving, [:set_quorum(9), :allow_butting(false)]   => [false, false]
+  :piping(:pine), [:carve(:oak, snug), :fill_in(:oak)] => [false, false]
+  :piping(:pine), [:set_quorum(9), :allow_butting(false)] => [false, false]
+}
+
+test "a change that itself closes the election marks its result" {
+  vote = election_with([(:oak, 9, 4), (:pine, 6, 12), (:willow, 7, 5)])
+  var world = world_with([:oak, :pine, :willow])
+  run_until(edit world, :debating)
+  world.debate.election = vote
+  world.set_quorum(5)
+  expect world.chronicle.results.map(past => (past.outcome, past.is_steered))
+    == [(:chosen(:willow), true)]
+}
+
+// This watches the election's own hollows and rules, and takes nothing from what the viewer did.
+fn expect_marks_to_follow(script: Script, seed: Int) {
+  var at_start: Setup? = none, has_changed = false, is_recorded = false, marks = List<Bool>()
+  meddler.watch(script, seed, wood => {
+    vote = wood.debate.election
+    now = Setup {
+      hollows: vote.hollows,
+      quorum: vote.quorum,
+      allows_butting: wood.debate.allows_butting,
+    }
+
+    if wood.phase() == :arriving { (at_start, has_changed, is_recorded) = (now, false, false) }
+    if at_start != now { has_changed = true }
+    if vote.outcome != :open and not is_recorded {
+      marks.push(has_changed)
+      is_recorded = true
+    }
+
+    expect marks_of(wood) == marks
+  })
+}
+
+test "the results say which elections a busy viewer changed" {
+  expect_marks_to_follow(busy_script, 1)
+}
+
+test "a result is marked just if its hollows or rules changed" (script: Script, seed: u8) {
+  set_time_limit(2m)
+  expect_marks_to_follow(script, seed)
 }

@@ -41,6 +41,7 @@ test "a swarm that starves under a lowered quorum isn't told that so few never m
   wood.set_quorum(10)
   run_until(edit wood, :starved)
   expect describe(wood) == "The honey ran out before any hollow won the vote."
+  expect wood.chronicle.results.map(past => (past.outcome, past.is_steered)) == [(:starved, true)]
 }
 
 // The rules at the close needn't be those of the debate, so the ending can't rest on them.

@@ -4,7 +4,16 @@ import extra/data_table { column }
 import ../life/chronicle { Result }
 import ./session
 
-data Row { number: Int, quorum: Int, butts: Text, home: Text, verdict: Text, seconds: Int }
+data Row {
+  number: Int,
+  quorum: Int,
+  butts: Text,
+  home: Text,
+  verdict: Text,
+  seconds: Int,
+  stepped_in: Text,
+}
+
 Row is fields.Fields
 
 fn row_for(past: Result) -> Row {
@@ -15,7 +24,15 @@ fn row_for(past: Result) -> Row {
   }
 
   butts = if past.allows_butting { "On" } else { "Off" }
-  Row { number: past.number, quorum: past.quorum, butts, home, verdict, seconds: past.seconds }
+  Row {
+    number: past.number,
+    quorum: past.quorum,
+    butts,
+    home,
+    verdict,
+    seconds: past.seconds,
+    stepped_in: if past.is_steered { "Yes" } else { "No" },
+  }
 }
 
 pub view Results() {
@@ -26,6 +43,7 @@ pub view Results() {
     column("home", "Home", width: 96),
     column("verdict", "Verdict", width: 190),
     column("seconds", "Seconds", width: 108, numeric: true),
+    column("stepped_in", "Stepped in", width: 124),
   ]
   live rows = session.current.chronicle.results.map(row_for)
   live table = data_table.table(

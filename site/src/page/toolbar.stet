@@ -9,8 +9,7 @@ import ./results { Results }
 import ./session
 
 // Each goes on its label for the pointer, and on its field for the keyboard.
-const quorum_tip =
-  "How many scouts must be inside one hollow at once, and how many must back it. A few decide quickly, and many decide well."
+const quorum_tip = "How many scouts must be inside one hollow at once, and how many must back it. A few decide quickly, and many decide well."
 
 const butting_tip =
   "Scouts butt rival dancers to cut their dances short, which helps to break a tie."

@@ -1,4 +1,4 @@
-import test_tabs { BrowserTab, css, open_tab, wait }
+import test_tabs { BrowserTab, becomes_true, css, open_tab, wait }
 import ../viewer { colors_around, is_brown, look, open_world }
 
 with test_tabs
@@ -57,7 +57,43 @@ test "the results list each election, newest first" {
   tab.click("Results")
   seconds = viewer.twin_at_close().debate.steps / 60
   expect tab.texts(css(".results td")).join(", ")
-    == "2, 20, Off, None, Starved, 180, 1, 20, On, Pine, The willow was better, {seconds}"
+    == "2, 20, Off, None, Starved, 180, No, 1, 20, On, Pine, The willow was better, {seconds}, No"
+}
+
+fn wait_for_close(tab: BrowserTab) {
+  expect becomes_true(25s, () => tab.count(css(".chosen")) == 1)
+}
+
+test "only a change during the debate counts as stepping in" {
+  set_time_limit(5m)
+  tab = open_world()
+  tab.click("New swarm")
+  tab.click("Carve the birch")
+  tab.type("Quorum", "4")
+  tab.click("3×")
+  wait(3s)
+  tab.click("Pause")
+  tab.click("8×")
+  tab.press("f")
+  expect tab.count(css(".diary")) == 1
+  viewer.point_at(tab, 105, 53)
+  tab.pointer_down()
+  tab.pointer_up()
+  tab.click("Play")
+  wait_for_close(tab)
+  tab.type("Quorum", "3")
+
+  tab.click("New swarm")
+  wait_for_close(tab)
+
+  tab.click("New swarm")
+  wait(1s)
+  tab.click("Head-butts")
+  tab.click("Head-butts")
+  wait_for_close(tab)
+  tab.click("Results")
+  expect tab.has_text(css(".results th:last-child"), "Stepped in")
+  expect tab.texts(css(".results td:last-child")) == ["Yes", "No", "No"]
 }
 
 // Swipes up from the foot of the screen, as a thumb would, and says whether the toolbar came up.
