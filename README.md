@@ -43,6 +43,7 @@ The rest is only tested:
 ## Where the brief was silent
 
 - A hollow is best at 40 liters with no exposure. Scouts differ a little in their ratings, and grow less choosy as the honey goes.
+- A placard has the worth of the hollow on view. A verdict that names a better hollow gives both worths as they were at the close.
 - Only scouts vote. The workers catch the ripples' light, but take no side.
 - A reshaped hollow is still the same site, and its backers find out at their next visit. Walls that close in take the scouts inside along with them.
 - A press on a trunk carves, even if a scout is there. While one finger carves, the others are ignored.

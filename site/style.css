@@ -59,8 +59,8 @@ canvas.carvable { cursor: crosshair; }
 
 .placard {
   display: grid;
-  gap: 0.3em;
-  padding: 0.55em 0.75em;
+  gap: 0.25em;
+  padding: 0.45em 0.75em;
   border-radius: 0.7em;
   background: var(--placard);
   pointer-events: auto;
@@ -69,11 +69,13 @@ canvas.carvable { cursor: crosshair; }
 .placard header { display: flex; justify-content: space-between; align-items: baseline; }
 .placard h2 { font-size: 1.3em; color: var(--faction); }
 .placard header strong { font-size: 1.7em; line-height: 1; color: var(--faction); }
-.placard.site { left: var(--left); top: 80%; width: 12.3%; translate: -50%; }
+.placard.site { left: var(--left); top: 78%; width: 12.3%; translate: -50%; line-height: 1.1; }
 .placard.chosen { box-shadow: 0 0 0 0.2em var(--faction), 0 0 2em var(--faction); }
 .placard.swarm { --faction: var(--honey); left: 3.5%; bottom: 2%; width: 26%; }
 
-.invitation, .waiting { min-height: 2.1em; line-height: 1.05; opacity: 0.8; }
+.inside { min-height: 2.2em; } /* It may take a second line, which mustn't move the controls. */
+.invitation { min-height: 4.3em; }
+.invitation, .waiting { line-height: 1.05; opacity: 0.8; }
 .waiting { font-style: italic; }
 .placard > button { min-height: 0; height: 2em; padding: 0; gap: 0.4em; font-size: 0.95em; }
 
@@ -91,7 +93,7 @@ canvas.carvable { cursor: crosshair; }
 .quorum { min-width: 5.2em; }
 
 dialog { width: 52rem; max-width: calc(100vw - 2rem); }
-dialog:has(.results) { width: 60rem; }
+dialog:has(.results) { width: 66rem; }
 .results { max-height: 55dvh; }
 .guide { display: grid; grid-template-columns: auto 1fr; gap: 0.6rem 1rem; }
 .guide dt { font-weight: 600; color: var(--honey); }

@@ -1,6 +1,6 @@
 // The record of how support rose and fell in this election, and of how each election ended.
 import ../rules/day { steps_per_second }
-import ../rules/election { Election, Outcome }
+import ../rules/election { Better, Election, Outcome }
 import ../rules/hollow { Site }
 import ../rules/poll
 import ./debate { Debate }
@@ -22,7 +22,7 @@ pub data Result {
   quorum: Int,
   allows_butting: Bool,
   outcome: Outcome,
-  missed: Site?,
+  missed: Better?,
   seconds: Int,
   is_steered: Bool,
 }

@@ -73,11 +73,11 @@ test "a dancer is butted only if that's allowed and she has a rival" {
   expect count_butts([:oak], true, seed) == 0
 }
 
-test "no scout flies behind the trees' placards, which start at 72" {
+test "no scout flies behind the trees' placards, which start at 70" {
   var debate = debate_over([(:willow, excellent)], 5)
   while debate.election.outcome == :open {
     debate.step()
-    for body in debate.bodies { expect body.at.y < 72 }
+    for body in debate.bodies { expect body.at.y < 70 }
   }
 }
 

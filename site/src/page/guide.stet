@@ -23,6 +23,8 @@ pub view Guide() {
     <dd>
       "A hollow's rim fills with color as scouts gather in it. When it's full there's a quorum inside, but the swarm takes off only if it has enough backers too. A full rim that loses turns gray."
     </dd>
+    <dt>"Worth"</dt>
+    <dd>"How good a home a hollow is, out of 100, by its size and its shelter."</dd>
     <dt>"Carve"</dt>
     <dd>
       "Hold a trunk to hollow it out. Drag left or right to open or narrow its door, and up or down to change its size."

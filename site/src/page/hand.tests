@@ -184,5 +184,6 @@ test "sliders that were left open can't touch the hollow once it's chosen, and n
   tab.pointer_down()
   wait(1s)
   backing = viewer.twin_at_close().debate.election.scouts.count(scout => scout.backs == :pine)
-  expect tab.texts(css(".site.pine")) == ["Pine {backing} for 20 of 20 at the close 40 L, 50% open"]
+  expect tab.texts(css(".site.pine"))
+    == ["Pine {backing} for 20 of 20 at the close Worth 60 40 L, 50% open"]
 }

@@ -40,7 +40,7 @@ fn describe_debate(vote: Election) -> Text {
 
 fn verdict(vote: Election, site: Site) -> Text {
   if vote.better_than(site) is some(best) {
-    "though the {best.name} was better"
+    "though the {best.site.name} was better, {best.worth} against {best.against}"
   } else {
     "and no hollow was better"
   }

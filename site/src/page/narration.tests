@@ -27,7 +27,7 @@ test standing {
 }
 
 expect describe_debate(Election(Map(), 20)) == "There's nowhere to live. Carve a hollow!"
-expect verdict(vote_with(0, 0), :pine) == "though the oak was better"
+expect verdict(vote_with(0, 0), :pine) == "though the oak was better, 100 against 60"
 expect verdict(vote_with(0, 0), :oak) == "and no hollow was better"
 
 test "a swarm that starves under a lowered quorum isn't told that so few never met" {

@@ -28,9 +28,10 @@ pub view SitePlacard(site: Site) {
       <h2>{site.title}</h2>
       <p class="backing"><strong>"{@tally.backing}"</strong>" for"</p>
     </header>
-    if session.current.debate.election.hollows.has(site) {
+    if session.current.debate.election.hollows.get(site) is some(shape) {
       <Gauge value={@tally.inside} most={@quorum}/>
       <p class="inside">{describe_turnout(session.current.debate.election, site)}</p>
+      <p class="worth">"Worth {shape.quality()}"</p>
     } else if @waiting is none {
       <p class="invitation">"Hold the trunk to hollow it out."</p>
     }
@@ -49,7 +50,7 @@ fn describe_turnout(vote: Election, site: Site) -> Text {
     :open if inside < vote.quorum => "{inside} of {vote.quorum} inside"
     :open => "{inside} inside, but needs {lacking.with_noun("more backer", "more backers")}"
     _ if not vote.has_passed_over(site) => "{inside} of {vote.quorum} at the close"
-    :chosen(winner) if lacking <= 0 => "Lost to the {winner.name}, with {inside} inside"
+    :chosen(winner) if lacking <= 0 => "{inside} inside, but lost to the {winner.name}"
     else => "Lost with {inside} inside, {lacking.with_noun("backer", "backers")} short"
   }
 }

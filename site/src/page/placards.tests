@@ -73,11 +73,11 @@ test "after the close, the page shows the finished election, and changes wait" w
   })
 
   expect tab.texts(css(".site")) == [
-    "Oak {figures[0]} To be reshaped for the next swarm. 10 L, 10% open",
+    "Oak {figures[0]} Worth 59 To be reshaped for the next swarm. 10 L, 10% open",
     "Birch 0 for To be carved for the next swarm. 20 L, 15% open",
-    "Pine {figures[2]} 40 L, 50% open",
+    "Pine {figures[2]} Worth 60 40 L, 50% open",
     "Cherry 0 for Hold the trunk to hollow it out. Carve",
-    "Willow {figures[4]} To be filled in for the next swarm. Carve",
+    "Willow {figures[4]} Worth 61 To be filled in for the next swarm. Carve",
   ]
   look(tab)
   expect brightness(color_at(tab, 146.5, 57.5)) < 40 and brightness(color_at(tab, 85.5, 49)) > 60
@@ -85,9 +85,9 @@ test "after the close, the page shows the finished election, and changes wait" w
 
   tab.click("New swarm")
   expect tab.texts(css(".site")) == [
-    "Oak 0 for 0 of 7 inside 10 L, 10% open",
-    "Birch 0 for 0 of 7 inside 20 L, 15% open",
-    "Pine 0 for 0 of 7 inside 40 L, 50% open",
+    "Oak 0 for 0 of 7 inside Worth 9 10 L, 10% open",
+    "Birch 0 for 0 of 7 inside Worth 35 20 L, 15% open",
+    "Pine 0 for 0 of 7 inside Worth 60 40 L, 50% open",
     "Cherry 0 for Hold the trunk to hollow it out. Carve",
     "Willow 0 for Hold the trunk to hollow it out. Carve",
   ]
@@ -158,7 +158,7 @@ test turnout_when_lowered_to {
   7, :willow => "7 inside, but needs 2 more backers"
   6, :pine   => "6 of 6 at the close"
   5, :oak    => "Lost with 9 inside, 1 backer short"
-  5, :pine   => "Lost to the willow, with 6 inside"
+  5, :pine   => "6 inside, but lost to the willow"
   5, :willow => "7 of 5 at the close"
 }
 
@@ -180,4 +180,41 @@ test "a full rim and gauge wait for backers, and turn gray if the hollow loses" 
   expect tab.texts(css(".willow .inside")) == ["Lost with 7 inside, 1 backer short"]
   expect filled_share(tab, "oak") == 1 and filled_share(tab, "willow") == 1
   expect resembles(color_at(tab, 146.5, 58.1), shading.white)
+}
+
+test "the placards and the verdicts keep the worths as they were at the close" with test_tabs {
+  set_time_limit(5m)
+  tab = open_world()
+  expect tab.texts(css(".worth")) == ["Worth 59", "Worth 60", "Worth 61"]
+  tab.click("8×")
+  wait(9s)
+  tab.click("28 L, 5% open")
+  tab.type("Size", "40")
+  tab.press("escape")
+  wait(2s)
+  expect tab.texts(css(".worth")) == ["Worth 59", "Worth 60", "Worth 61"]
+  expect tab.texts(css(".narration"))
+    == ["The swarm builds its comb in the pine, though the willow was better, 61 against 60."]
+
+  wait(3s)
+  expect tab.texts(css(".worth")) == ["Worth 59", "Worth 60", "Worth 96"]
+  tab.click("Results")
+  expect tab.is_visible("The willow was better, 61 against 60")
+}
+
+test "the tallest placard fits between the scouts and the foot of the stage" with test_tabs {
+  set_time_limit(5m)
+  tab = open_world()
+  tab.click("Pause")
+  tab.type("Quorum", "2")
+  tab.click("28 L, 5% open")
+  tab.type("Size", "40")
+  tab.press("escape")
+  expect tab.count(css(".willow.passed-over .waiting")) == 1
+  for (width, height) in [(800, 500), (1366, 768), (1366, 640)] {
+    tab.resize(width, height)
+    box = tab.bounding_box(css(".placard.willow"))
+    expect box.y > viewer.on_canvas(tab, 0, F64(stage.clear_bottom_right.y) + 1.7).1
+    expect box.y + box.height <= viewer.on_canvas(tab, 0, F64(stage.size.y)).1
+  }
 }

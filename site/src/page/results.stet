@@ -18,7 +18,8 @@ Row is fields.Fields
 
 fn row_for(past: Result) -> Row {
   (home, verdict) = match (past.outcome, past.missed) {
-    (:chosen(site), some(best)) => (site.title, "The {best.name} was better")
+    (:chosen(site), some(best)) =>
+      (site.title, "The {best.site.name} was better, {best.worth} against {best.against}")
     (:chosen(site), none) => (site.title, "None was better")
     else => ("None", "Starved")
   }
@@ -41,7 +42,7 @@ pub view Results() {
     column("quorum", "Quorum", width: 104, numeric: true),
     column("butts", "Head-butts", width: 150),
     column("home", "Home", width: 96),
-    column("verdict", "Verdict", width: 190),
+    column("verdict", "Verdict", width: 300),
     column("seconds", "Seconds", width: 108, numeric: true),
     column("stepped_in", "Stepped in", width: 124),
   ]

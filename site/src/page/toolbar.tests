@@ -57,7 +57,7 @@ test "the results list each election, newest first" {
   tab.click("Results")
   seconds = viewer.twin_at_close().debate.steps / 60
   expect tab.texts(css(".results td")).join(", ")
-    == "2, 20, Off, None, Starved, 180, No, 1, 20, On, Pine, The willow was better, {seconds}, No"
+    == "2, 20, Off, None, Starved, 180, No, 1, 20, On, Pine, The willow was better, 61 against 60, {seconds}, No"
 }
 
 fn wait_for_close(tab: BrowserTab) {

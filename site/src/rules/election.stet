@@ -53,15 +53,21 @@ pub fn Election.new(take hollows: Map<Site, Hollow>, quorum: Quorum) -> Election
   Election { scouts: List.filled(scout_count, Scout()), hollows, quorum }
 }
 
+// A hollow's worth, against that of a worse one.
+pub data Better { site: Site, worth: Percent, against: Percent }
+
 // The best hollow on offer, if it's better than the one at this site.
-pub fn Election.better_than(self, site: Site) -> Site? {
+pub fn Election.better_than(self, site: Site) -> Better? {
   claim (result is none) == every other: Site { @quality_at(other) <= @quality_at(site) }
   claim if result is some(best) {
-    @hollows.has(best) and every other: Site { @quality_at(other) <= @quality_at(best) }
+    @hollows.get(best.site)?.quality() == best.worth
+      and best.against == @quality_at(site)
+      and every other: Site { @quality_at(other) <= best.worth }
   }
 
   best = try Site.all.max_by(other => @quality_at(other))
-  if @quality_at(best) > @quality_at(site) { best } else { none }
+  (worth, against) = (@quality_at(best), @quality_at(site))
+  if worth > against { Better { site: best, worth, against } } else { none }
 }
 
 pub fn Election.quality_at(self, site: Site) -> Percent { @hollows.get(site)?.quality() else 0 }
