@@ -44,6 +44,7 @@ The rest is only tested:
 
 - A hollow is best at 40 liters with no exposure. Scouts differ a little in their ratings, and grow less choosy as the honey goes.
 - A placard has the worth of the hollow on view. A verdict that names a better hollow gives both worths as they were at the close.
+- The chart marks seconds and backers, and its scales grow to the next mark as they're needed. Each line ends in its tree's initial, and initials that would overlap are stacked, each with a dotted lead to its line. A tree that never had a backer has neither.
 - Only scouts vote. The workers catch the ripples' light, but take no side.
 - A reshaped hollow is still the same site, and its backers find out at their next visit. Walls that close in take the scouts inside along with them.
 - A press on a trunk carves, even if a scout is there. While one finger carves, the others are ignored.

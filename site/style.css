@@ -71,7 +71,19 @@ canvas.carvable { cursor: crosshair; }
 .placard header strong { font-size: 1.7em; line-height: 1; color: var(--faction); }
 .placard.site { left: var(--left); top: 78%; width: 12.3%; translate: -50%; line-height: 1.1; }
 .placard.chosen { box-shadow: 0 0 0 0.2em var(--faction), 0 0 2em var(--faction); }
-.placard.swarm { --faction: var(--honey); left: 3.5%; bottom: 2%; width: 26%; }
+.placard.swarm { --faction: var(--honey); left: 0.8%; top: 78%; width: 31.8%; grid-template: 1fr auto auto / 10em 1fr; column-gap: 0.6em; }
+.placard.swarm header { flex-direction: column; justify-content: start; gap: 0.4em; }
+
+.chart { grid-area: 1 / 2 / -1; width: 100%; font-size: 12px; text-anchor: middle; }
+.chart text { fill: currentColor; dominant-baseline: central; }
+.chart :is(line, polyline) { fill: none; stroke: currentColor; }
+.chart :is(.backers, .seconds) line { stroke-width: 0.6; opacity: 0.3; }
+.chart .backers { text-anchor: end; }
+.chart .unit { opacity: 0.8; }
+.chart .support { font-size: 13px; font-weight: 700; }
+.chart .support text { stroke: var(--placard); stroke-width: 4; stroke-linejoin: round; paint-order: stroke; }
+.chart .support line { stroke-dasharray: 1.5; }
+.chart polyline { stroke-width: 1.6; stroke-linejoin: round; }
 
 .inside { min-height: 2.2em; } /* It may take a second line, which mustn't move the controls. */
 .invitation { min-height: 4.3em; }
@@ -110,4 +122,7 @@ dialog:has(.results) { width: 66rem; }
   .stage h1 { font-size: 1.5em; text-shadow: none; }
   .narration { min-height: 3.9em; padding: 0; background: none; font-size: 1em; text-align: start; }
   .placard { background: rgb(255 244 220 / 0.08); align-content: start; }
+  .placard.swarm { grid-template: none; }
+  .placard.swarm header { flex-direction: row; justify-content: space-between; }
+  .chart { grid-area: auto; max-height: 13rem; }
 }

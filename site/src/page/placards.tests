@@ -99,14 +99,14 @@ test "the chart has each hollow's backers at each second" with test_tabs {
   wait(5s)
   samples = twin_after(5s).chronicle.samples
   peak = samples.flat_map(sample => sample.backing).max() else panic("there are no samples")
-  expect samples.size == 34
+  expect samples.size == 34 and peak <= 15
   for site in [Site.oak, :pine, :willow] {
     points = tab.attribute(css("polyline.{site.name}"), "points") else panic("there's no line")
 
-    // The chart is 44 high, with y running down.
+    // The chart is 90 high, with y running down, and its top is 15 backers.
     plotted = points.words().list().map(point => {
       y = point.cut(',').1?.to_float() else panic("a point has no height")
-      ((1 - y / 44) * F64(max(peak, 15))).round()
+      ((1 - y / 90) * 15).round()
     })
 
     expect plotted == samples.map(sample => F64(sample.backing[Int(site)]))
@@ -202,7 +202,7 @@ test "the placards and the verdicts keep the worths as they were at the close" w
   expect tab.is_visible("The willow was better, 61 against 60")
 }
 
-test "the tallest placard fits between the scouts and the foot of the stage" with test_tabs {
+test "the tallest placards fit between the scouts and the foot of the stage" with test_tabs {
   set_time_limit(5m)
   tab = open_world()
   tab.click("Pause")
@@ -213,8 +213,10 @@ test "the tallest placard fits between the scouts and the foot of the stage" wit
   expect tab.count(css(".willow.passed-over .waiting")) == 1
   for (width, height) in [(800, 500), (1366, 768), (1366, 640)] {
     tab.resize(width, height)
-    box = tab.bounding_box(css(".placard.willow"))
-    expect box.y > viewer.on_canvas(tab, 0, F64(stage.clear_bottom_right.y) + 1.7).1
-    expect box.y + box.height <= viewer.on_canvas(tab, 0, F64(stage.size.y)).1
+    for placard in [css(".placard.willow"), css(".placard.swarm")] {
+      box = tab.bounding_box(placard)
+      expect box.y > viewer.on_canvas(tab, 0, F64(stage.clear_bottom_right.y) + 1.7).1
+      expect box.y + box.height <= viewer.on_canvas(tab, 0, F64(stage.size.y)).1
+    }
   }
 }
