@@ -38,13 +38,13 @@ fn row_for(past: Result) -> Row {
 
 pub view Results() {
   live columns = [
-    column("number", "Swarm", width: 96, numeric: true),
-    column("quorum", "Quorum", width: 104, numeric: true),
+    column("number", "Swarm", width: 88, numeric: true),
+    column("quorum", "Quorum", width: 96, numeric: true),
     column("butts", "Head-butts", width: 150),
     column("home", "Home", width: 96),
-    column("verdict", "Verdict", width: 300),
-    column("seconds", "Seconds", width: 108, numeric: true),
-    column("stepped_in", "Stepped in", width: 124),
+    column("verdict", "Verdict", width: 270),
+    column("seconds", "Seconds", width: 100, numeric: true),
+    column("stepped_in", "Stepped in", width: 150),
   ]
   live rows = session.current.chronicle.results.map(row_for)
   live table = data_table.table(
