@@ -128,7 +128,8 @@ pub fn Election.set_quorum(edit self, quorum: Quorum) {
   claim if old @outcome == :open and @outcome is :chosen(winner) {
     every other: Site {
       lead = count_inside(@scouts, winner) - count_inside(@scouts, other)
-      not can_win(@scouts, other, quorum) or lead > 0 or (lead == 0 and Int(winner) <= Int(other))
+      is_short = count_backers(@scouts, other) < quorum
+      is_short or lead > 0 or (lead == 0 and Int(winner) <= Int(other))
     }
   }
 
