@@ -36,7 +36,9 @@ The rest is only tested:
 - That the bees and hollows follow the election while a viewer meddles at random: a scout who counts as inside is within the hollow's walls or its doorway, none flies behind a placard, every backer has been there since it was carved, and there are as many scouts on the stage in each color as its tally says. Just the election's hollows are cut open, and each rim has its share of that election's quorum. After the close, only the winner has a whole ring of its color.
 - That no bee leaves with the cloud before takeoff, and that all of them go in at the chosen door.
 - That a click or the keyboard can follow a scout, that a second finger can't spoil a carving, and that a thumb can scroll to the toolbar.
-- That the controls reach the world, and that the placards, gauges, chart and results print its figures, before the close and after it.
+- That the controls reach the world, and that the placards, gauges, chart and results print its figures, before the close and after it. That covers the worths, the backers that a full hollow lacks, and "Yes" or "No" for stepping in.
+- That the chart's marks line up with its lines, its initials never overlap, and both are large enough on a laptop and a phone.
+- That every starved swarm ends with the same sentence.
 - That a patient swarm usually finds a clearly better hollow, a hasty one doesn't, and head-butts settle ties sooner. A swarm can choose badly, or starve.
 - What's drawn. Tests look for the trees, hollows, bees, ripples, sparks, trails, lens, cloud and comb on a software GPU. It hasn't been run on a real one.
 
