@@ -7,6 +7,15 @@ A homeless swarm hangs from an apple bough, with three minutes of honey. Its hun
 - **Hold a trunk** to hollow it out. Drag sideways to open or narrow the door, and up or down for the size. The button under each tree has sliders, and can fill the hollow in.
 - **Point at the cluster** for a lens, and **click a scout** to follow her and read what she has seen. F follows the next scout, Shift+F the one before, and L lets her go.
 - **Change the rules:** set the quorum, or forbid head-butts. **Experiments** has six setups for a class, and **Results** lists how each election ended, and whether you stepped in. P pauses, and N calls a new swarm.
+- **Trials** holds a hundred elections out of sight, and sets up to four such trials side by side. Pick any of their swarms to watch it on the stage, and meddle with it to ask "What if?"
+
+## Trials
+
+- A trial takes the hollows and rules that "New swarm" would get, and holds 100 fresh elections as they'd go on the stage if left alone. It carries on while its panel is closed or the stage is paused. Running or stopping one never changes the stage or Results, and nothing done on the stage changes a trial.
+- One trial runs at a time, and "Stop" ends it for good. Its swarms are numbered and counted in the order that they started. Four trials are kept, so a fifth drops the oldest, and a reload forgets them all.
+- A trial's figures and marks count each finished swarm exactly once. A tie for the best hollow counts as best. The median is of the swarms that found a home, rounded down.
+- Watching a swarm replaces the wood and the rules, as an experiment does. Left alone, the replay ends as its trial recorded, at the same second, and adds nothing to Results. The next swarm is a fresh one.
+- Any real change to a replay's hollows or rules before the close, even during the arrival or later put back, makes it a "What if?". That goes in Results, and from its close the stage says how the swarm ended when it was left alone.
 
 ## The rules
 
@@ -52,7 +61,8 @@ The rest is only tested:
 - A press on a trunk carves, even if a scout is there. While one finger carves, the others are ignored.
 - Scouts in a hollow that's filled in stop counting at once, and fly out through the wood. The chart catches up at its next second.
 - A scout stops being inside as she makes up her mind.
-- Rims and gauges show the scouts inside, and stop at full. A full hollow's placard has the true number inside, and how many more backers it needs. If it's full at the close and isn't chosen, its rim and gauge turn gray, and its placard says that it lost.
+- Rims and gauges show the scouts inside, and stop at full. A full hollow's placard has the true number inside, and how many more backers it needs. If it's full at the close and isn't chosen, its rim and gauge turn gray, and its placard says that it lost. The winner's says how many it won with inside.
+- Results and Trials show everything without scrolling sideways, at any width from 360 up.
 - When an election ends, its hollows and tallies stay on view as they were at that moment. Later changes wait for the next swarm: the tree's placard says so, its button has the coming shape, and the trunk has that shape's outline. The chosen hollow can't be touched until then. Every swarm finds the hollows empty.
 - The viewer's work isn't kept. A reload starts afresh, without their hollows, rules or results. An experiment replaces the wood and the rules, with no undo. Results has the latest 100 elections.
 - Every visit opens on the same debate. Until the viewer changes a hollow or picks an experiment, each dawn brings new hollows. A click that leaves a hollow as it was isn't a change.
