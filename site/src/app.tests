@@ -137,7 +137,7 @@ test "the swarm flies to the hollow that has its quorum, builds there, and anoth
   }
 
   expect tab.is_visible("The whole swarm takes off for the pine.")
-  expect tab.texts(css(".chosen .inside")) == ["20 of 20 at the close"]
+  expect tab.texts(css(".chosen .inside")) == ["Won with 20 inside"]
 
   tab.click("1×")
   wait(9s)

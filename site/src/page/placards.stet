@@ -49,6 +49,7 @@ fn describe_turnout(vote: Election, site: Site) -> Text {
   match vote.outcome {
     :open if inside < vote.quorum => "{inside} of {vote.quorum} inside"
     :open => "{inside} inside, but needs {lacking.with_noun("more backer", "more backers")}"
+    :chosen(winner) if winner == site => "Won with {inside} inside"
     _ if not vote.has_passed_over(site) => "{inside} of {vote.quorum} at the close"
     :chosen(winner) if lacking <= 0 => "{inside} inside, but lost to the {winner.name}"
     else => "Lost with {inside} inside, {lacking.with_noun("backer", "backers")} short"

@@ -75,7 +75,7 @@ test "after the close, the page shows the finished election, and changes wait" w
   expect tab.texts(css(".site")) == [
     "Oak {figures[0]} Worth 59 To be reshaped for the next swarm. 10 L, 10% open",
     "Birch 0 for To be carved for the next swarm. 20 L, 15% open",
-    "Pine {figures[2]} Worth 60 40 L, 50% open",
+    "Pine {scouts.count(scout => scout.backs == :pine)} for Won with 20 inside Worth 60 40 L, 50% open",
     "Cherry 0 for Hold the trunk to hollow it out. Carve",
     "Willow {figures[4]} Worth 61 To be filled in for the next swarm. Carve",
   ]
@@ -156,10 +156,19 @@ test turnout_when_lowered_to {
   7, :oak    => "9 inside, but needs 3 more backers"
   7, :pine   => "6 of 7 inside"
   7, :willow => "7 inside, but needs 2 more backers"
-  6, :pine   => "6 of 6 at the close"
+  6, :pine   => "Won with 6 inside"
   5, :oak    => "Lost with 9 inside, 1 backer short"
   5, :pine   => "6 inside, but lost to the willow"
-  5, :willow => "7 of 5 at the close"
+  5, :willow => "Won with 7 inside"
+}
+
+test "a winner with more than a quorum inside says how many, and the runner-up that it lost" {
+  var vote = election_with([(:pine, 17, 12), (:oak, 10, 13), (:willow, 3, 0)])
+  vote.set_quorum(15)
+  vote.set_quorum(10)
+  expect describe_turnout(vote, :pine) == "Won with 17 inside"
+  expect describe_turnout(vote, :oak) == "10 inside, but lost to the pine"
+  expect describe_turnout(vote, :willow) == "3 of 10 at the close"
 }
 
 test "a full rim and gauge wait for backers, and turn gray if the hollow loses" with test_tabs {
