@@ -107,9 +107,16 @@ canvas.carvable { cursor: crosshair; }
 dialog { width: 52rem; max-width: calc(100vw - 2rem); }
 dialog:has(.results) { width: 66rem; }
 .results { max-height: 55dvh; }
+.results table { table-layout: auto; min-width: 0; }
 .guide { display: grid; grid-template-columns: auto 1fr; gap: 0.6rem 1rem; }
 .guide dt { font-weight: 600; color: var(--honey); }
 .guide dd { margin: 0; }
+
+/* Too wide for the table's cards, and too narrow for its roomy rows. A verdict takes two lines. */
+@media (48rem < width < 66rem) {
+  .results :is(th, td) { padding-inline: 0.5rem; }
+  .results td { padding-block: 0; line-height: 1.2; white-space: normal; }
+}
 
 /* On a small screen the labels would be too small to read, so they go below the picture. */
 @media (max-width: 760px), (max-height: 440px) {

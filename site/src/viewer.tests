@@ -99,3 +99,11 @@ pub fn is_blue(color: TestColor) -> Bool { color.b > color.g and Int(color.b) > 
 pub fn is_green(color: TestColor) -> Bool { color.g > color.r and color.g > color.b }
 
 pub fn brightness(color: TestColor) -> Int { (Int(color.r) + color.g + color.b) / 3 }
+
+// Whether all of these are within the window's width, with nothing cut off or to scroll sideways to.
+pub fn fits_across(tab: BrowserTab, width: Int, target: Str) -> Bool {
+  boxes = tab.bounding_boxes(target)
+  not boxes.is_empty()
+    and boxes.all(box => box.x >= 0 and box.x + box.width <= F64(width))
+    and not tab.overflows_horizontally(css("dialog"))
+}

@@ -38,13 +38,13 @@ fn row_for(past: Result) -> Row {
 
 pub view Results() {
   live columns = [
-    column("number", "Swarm", width: 88, numeric: true),
-    column("quorum", "Quorum", width: 96, numeric: true),
-    column("butts", "Head-butts", width: 150),
-    column("home", "Home", width: 96),
-    column("verdict", "Verdict", width: 270),
-    column("seconds", "Seconds", width: 100, numeric: true),
-    column("stepped_in", "Stepped in", width: 150),
+    column("number", "Swarm", numeric: true),
+    column("quorum", "Quorum", numeric: true),
+    column("butts", "Head-butts"),
+    column("home", "Home"),
+    column("verdict", "Verdict"),
+    column("seconds", "Seconds", numeric: true),
+    column("stepped_in", "Stepped in"),
   ]
   live rows = session.current.chronicle.results.map(row_for)
   live table = data_table.table(

@@ -60,6 +60,23 @@ test "the results list each election, newest first" {
     == "2, 20, Off, None, Starved, 180, No, 1, 20, On, Pine, The willow was better, 61 against 60, {seconds}, No"
 }
 
+test "a result can be read without scrolling sideways, at any width" {
+  set_time_limit(5m)
+  tab = open_world()
+  tab.type("Quorum", "2")
+  tab.click("Results")
+  expect tab.texts(css(".results td")).join(", ")
+    == "1, 2, On, Pine, The willow was better, 61 against 60, 28, Yes"
+  for width in [360, 600, 768, 769, 820, 900, 1024, 1055, 1056, 1366] {
+    tab.resize(width, 800)
+    expect viewer.fits_across(tab, width, css(".results td"))
+    expect not tab.overflows_horizontally(css(".results"))
+    for column in 1..=7 {
+      expect not tab.overflows_horizontally(css(".results td:nth-child({column})"))
+    }
+  }
+}
+
 fn wait_for_close(tab: BrowserTab) {
   expect becomes_true(25s, () => tab.count(css(".chosen")) == 1)
 }
