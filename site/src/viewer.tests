@@ -100,7 +100,8 @@ pub fn is_green(color: TestColor) -> Bool { color.g > color.r and color.g > colo
 
 pub fn brightness(color: TestColor) -> Int { (Int(color.r) + color.g + color.b) / 3 }
 
-// Whether all of these are within the window's width, with nothing cut off or to scroll sideways to.
+// Whether all of these are within the window's width, with nothing cut off or to scroll sideways
+// to.
 pub fn fits_across(tab: BrowserTab, width: Int, target: Str) -> Bool {
   boxes = tab.bounding_boxes(target)
   not boxes.is_empty()

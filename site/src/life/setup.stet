@@ -1,9 +1,17 @@
 // What a swarm is offered and the rules that it votes by, with some ready-made experiments.
 import random
-import ../rules/election { Quorum }
+import ../rules/election { Election, Quorum }
 import ../rules/hollow { Hollow, Liters, Percent, Site }
+import ./debate { Debate }
 
 pub data Setup { hollows: Map<Site, Hollow>, quorum: Quorum = 20, allows_butting: Bool = true }
+
+// The seed settles all that's left to chance.
+pub fn Setup.open_debate(self, seed: Int) -> Debate {
+  var debate = Debate(Election(@hollows, @quorum), seed)
+  debate.allows_butting = @allows_butting
+  debate
+}
 
 pub fn hollows_of(offers: [(Site, Liters, Percent)]) -> Map<Site, Hollow> {
   Map.of(offers, ((site, liters, exposure)) => (site, Hollow { liters, exposure }))

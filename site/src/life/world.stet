@@ -57,13 +57,7 @@ pub type World {
   }
 
 pub fn World.new(take setup: Setup, seed: Int) -> World {
-  World { debate: open_debate(setup, seed), setup, seed }
-}
-
-fn open_debate(setup: Setup, seed: Int) -> Debate {
-  var debate = Debate(Election(setup.hollows, setup.quorum), seed)
-  debate.allows_butting = setup.allows_butting
-  debate
+  World { debate: setup.open_debate(seed), setup, seed }
 }
 
 pub fn World.call_swarm(edit self) {
@@ -78,7 +72,7 @@ fn World.begin_day(edit self, take setup: Setup) {
   @seed += 1
   @setup = setup
   @chronicle.turn_page()
-  (@debate, @day) = (open_debate(@setup, @seed), Day {})
+  (@debate, @day) = (@setup.open_debate(@seed), Day {})
 }
 
 pub fn World.step(edit self) {

@@ -1,0 +1,55 @@
+// An election that's held out of sight, where nobody can meddle.
+import ../rules/day { steps_per_second }
+import ../rules/election { full_honey }
+import ../rules/hollow { Site }
+import ./debate { Debate, steps_per_gram }
+import ./setup { Setup }
+
+pub const most_seconds = 180
+
+// A swarm that has no `home` starved.
+pub data Ending { home: Site?, seconds: Int }
+
+// All that's needed to hold the same election again, and how it ends.
+pub type Swarm { pub readonly setup: Setup, pub readonly seed: Int, pub readonly ending: Ending }
+  claim ending_if_left_alone(@setup.open_debate(@seed)) == @ending
+
+pub spec fn ending_if_left_alone(debate: Debate) -> Ending? {
+  ending_within(debate, most_seconds * steps_per_second - debate.steps)
+}
+
+spec fn ending_within(debate: Debate, steps: Int) -> Ending? {
+  decreases max(steps, 0)
+
+  seconds = debate.steps / steps_per_second
+  match debate.election.outcome {
+    :chosen(site) => Ending { home: site, seconds }
+    :starved => Ending { home: none, seconds }
+    :open if steps <= 0 => none
+    :open => ending_within(try after_step(debate), steps - 1)
+  }
+}
+
+// It's never none, but a spec function can use code that may panic only if its result is optional.
+fn after_step(debate: Debate) -> Debate? {
+  var next = copy debate
+  next.step()
+  next
+}
+
+export fn hold_election(setup: Setup, seed: Int) -> Swarm {
+  claim identical(result.setup, setup) and result.seed == seed
+
+  var debate = setup.open_debate(seed)
+  while debate.election.outcome == :open {
+    invariant ending_if_left_alone(debate) == ending_if_left_alone(setup.open_debate(seed))
+    invariant if debate.election.outcome == :open {
+      debate.steps >= 0 and debate.election.honey == full_honey - debate.steps / steps_per_gram
+    }
+
+    debate.step()
+  }
+
+  home = if debate.election.outcome is :chosen(site) { some(site) } else { none }
+  Swarm { setup, seed, ending: Ending { home, seconds: debate.steps / steps_per_second } }
+}
