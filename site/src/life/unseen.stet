@@ -13,6 +13,7 @@ pub data Ending { home: Site?, seconds: Int }
 // All that's needed to hold the same election again, and how it ends.
 pub type Swarm { pub readonly setup: Setup, pub readonly seed: Int, pub readonly ending: Ending }
   claim ending_if_left_alone(@setup.open_debate(@seed)) == @ending
+  claim if @ending.home is some(site) { @setup.hollows.has(site) }
 
 pub spec fn ending_if_left_alone(debate: Debate) -> Ending? {
   ending_within(debate, most_seconds * steps_per_second - debate.steps)
@@ -43,6 +44,7 @@ export fn hold_election(setup: Setup, seed: Int) -> Swarm {
   var debate = setup.open_debate(seed)
   while debate.election.outcome == :open {
     invariant ending_if_left_alone(debate) == ending_if_left_alone(setup.open_debate(seed))
+    invariant identical(debate.election.hollows, setup.hollows)
     invariant if debate.election.outcome == :open {
       debate.steps >= 0 and debate.election.honey == full_honey - debate.steps / steps_per_gram
     }
