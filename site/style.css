@@ -112,6 +112,18 @@ dialog:has(.results) { width: 66rem; }
 .guide dt { font-weight: 600; color: var(--honey); }
 .guide dd { margin: 0; }
 
+dialog:has(.trials) { width: 84rem; }
+.trial-controls p { margin: 0; }
+.trials { display: grid; grid-template-columns: repeat(auto-fill, minmax(min(19rem, 100%), 1fr)); gap: 0.75rem; }
+.trial { display: flex; flex-direction: column; padding: 0.6rem 0.75rem; border-radius: 0.6rem; background: rgb(0 0 0 / 0.3); font-variant-numeric: tabular-nums; }
+.trial :is(h3, p, dl, dd) { margin: 0; }
+.trial header, .outcome p { display: flex; flex-wrap: wrap; align-items: baseline; gap: 0 0.5rem; }
+.trial .rules, .outcome .count { margin-inline-start: auto; }
+.trial :is(.rules, dt, .offer) { font-size: 12px; opacity: 0.8; }
+.trial .figures { display: flex; justify-content: space-between; gap: 0.5rem; margin-block: 0.25rem; }
+.figures dd { font-size: 1.4em; font-weight: 600; line-height: 1.1; }
+.outcome strong { color: var(--faction); }
+
 /* Too wide for the table's cards, and too narrow for its roomy rows. A verdict takes two lines. */
 @media (48rem < width < 66rem) {
   .results :is(th, td) { padding-inline: 0.5rem; }

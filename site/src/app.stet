@@ -2,6 +2,7 @@
 import browser
 import gpu
 import graphics
+import site { Config }
 import widgets/shortcuts { Command }
 import widgets/toasts { ToastList }
 import widgets/tooltips { Tooltips }
@@ -13,6 +14,9 @@ import ./page/session
 import ./page/toolbar { Toolbar }
 import ./picture/scene { Scene }
 import ./rules/hollow { Site }
+
+// A trial's elections run five times as fast in Wasm, with the same answers.
+const config = Config { wasm: ["site/src/life/unseen"] }
 
 type Shortcut = pause | new_swarm | next_scout | previous_scout | let_go
 

@@ -108,3 +108,21 @@ pub fn fits_across(tab: BrowserTab, width: Int, target: Str) -> Bool {
     and boxes.all(box => box.x >= 0 and box.x + box.width <= F64(width))
     and not tab.overflows_horizontally(css("dialog"))
 }
+
+pub fn choose_experiment(tab: BrowserTab, title: Str) {
+  tab.click("Experiments")
+  tab.click(title)
+}
+
+// Starts a trial from its open panel, and stops it once this many swarms have finished. A test's
+// worker takes 10 ms over each.
+pub fn run_trial(tab: BrowserTab, swarms: Int = 100) {
+  tab.click("Run 100 swarms")
+  wait(10ms * swarms + 5ms)
+  if swarms < 100 { tab.click("Stop") }
+}
+
+// The text of each such part of a trial's card.
+pub fn trial_texts(tab: BrowserTab, number: Int, part: Str) -> List<Text> {
+  tab.texts(css(".trial[aria-label='Trial {number}'] {part}"))
+}

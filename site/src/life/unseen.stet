@@ -38,8 +38,16 @@ fn after_step(debate: Debate) -> Debate? {
   next
 }
 
-export fn hold_election(setup: Setup, seed: Int) -> Swarm {
+pub fn hold_election(setup: Setup, seed: Int) -> Swarm {
   claim identical(result.setup, setup) and result.seed == seed
+
+  Swarm { setup, seed, ending: play_out(setup, seed) }
+}
+
+// The page runs this as Wasm, which can return only plain data.
+export fn play_out(setup: Setup, seed: Int) -> Ending {
+  claim ending_if_left_alone(setup.open_debate(seed)) == result
+  claim if result.home is some(site) { setup.hollows.has(site) }
 
   var debate = setup.open_debate(seed)
   while debate.election.outcome == :open {
@@ -53,5 +61,5 @@ export fn hold_election(setup: Setup, seed: Int) -> Swarm {
   }
 
   home = if debate.election.outcome is :chosen(site) { some(site) } else { none }
-  Swarm { setup, seed, ending: Ending { home, seconds: debate.steps / steps_per_second } }
+  Ending { home, seconds: debate.steps / steps_per_second }
 }

@@ -7,6 +7,7 @@ import ../life/setup { Lesson }
 import ./guide { Guide }
 import ./results { Results }
 import ./session
+import ./trials { Trials }
 
 // Each goes on its label for the pointer, and on its field for the keyboard.
 const quorum_tip = "How many scouts must be inside one hollow at once, and how many must back it. A few decide quickly, and many decide well."
@@ -61,6 +62,7 @@ pub view Toolbar() {
     <div class="row end">
       <DialogButton title="Guide" icon={icons.book_open}><Guide/></DialogButton>
       <DialogButton title="Results" icon={icons.list_ordered}><Results/></DialogButton>
+      <DialogButton title="Trials" icon={icons.chart_scatter}><Trials/></DialogButton>
       <Experiments/>
       <button
         class="primary"

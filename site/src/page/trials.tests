@@ -1,0 +1,120 @@
+import test_tabs { BrowserTab, becomes_true, css, open_tab, wait }
+import ../viewer { choose_experiment, open_world, run_trial, trial_texts }
+
+with test_tabs
+
+fn numbers(tab: BrowserTab, trial: Int, part: Str) -> List<Int> {
+  trial_texts(tab, trial, part).map(text => text.to_int() else panic("{text} isn't a number"))
+}
+
+fn run_experiment(tab: BrowserTab, title: Str, swarms: Int = 100) {
+  if tab.is_visible("Close") { tab.click("Close") }
+  choose_experiment(tab, title)
+  tab.click("Trials")
+  run_trial(tab, swarms: swarms)
+}
+
+test "every swarm starves in a bare wood" {
+  set_time_limit(5m)
+  tab = open_tab("/")
+  run_experiment(tab, "A bare wood")
+  expect trial_texts(tab, 1, "dt") == ["Finished", "Chose a best hollow", "Median seconds"]
+  expect trial_texts(tab, 1, "dd") == ["100", "0", "–"]
+  expect trial_texts(tab, 1, ".outcome") == ["Starved 100"]
+}
+
+test "a patient trial finds the far prize, and a hasty one is quick to miss it" {
+  set_time_limit(5m)
+  tab = open_tab("/")
+  for title in ["The far prize", "A hasty vote", "A hasty vote"] { run_experiment(tab, title) }
+  for trial in 1..=2 {
+    expect trial_texts(tab, trial, ".name") == ["Oak", "Birch", "Pine", "Willow", "Starved"]
+    expect trial_texts(tab, trial, ".offer") == [
+      "40 L, 60% open, worth 52",
+      "22 L, 10% open, worth 42",
+      "85 L, 10% open, worth 50",
+      "40 L, 5% open, worth 96",
+    ]
+    counts = numbers(tab, trial, ".count")
+    expect counts.sum() == 100 and numbers(tab, trial, "dd")[..2] == [100, counts[3]]
+  }
+
+  expect tab.texts(css(".rules"))[..2] == ["Quorum 20, head-butts on", "Quorum 3, head-butts on"]
+  expect numbers(tab, 1, ".count")[3] >= 90 and numbers(tab, 2, ".count")[3] < 40
+  expect numbers(tab, 2, "dd")[2] * 2 < numbers(tab, 1, "dd")[2]
+  expect numbers(tab, 3, ".count") != numbers(tab, 2, ".count")
+}
+
+test "a trial's figures grow until it's stopped, and a reload forgets it" {
+  set_time_limit(5m)
+  tab = open_tab("/")
+  run_experiment(tab, "Deadlock", swarms: 0)
+  tab.click("Run 100 swarms")
+  wait(25ms)
+  expect trial_texts(tab, 2, "dd")[0] == "2" and tab.texts(css(".badge")) == ["Stopped", "Running"]
+  expect tab.is_visible("Trial 2 has finished 2 of 100 swarms.")
+  wait(30ms)
+  tab.click("Stop")
+  stopped = tab.texts(css(".trial"))
+  wait(5s)
+  expect tab.texts(css(".trial")) == stopped and tab.texts(css(".badge")) == ["Stopped", "Stopped"]
+  expect trial_texts(tab, 1, "dd") == ["0", "0", "–"] and numbers(tab, 1, ".count") == [0, 0, 0]
+  expect trial_texts(tab, 2, ".rules") == ["Quorum 35, head-butts off"]
+  expect numbers(tab, 2, "dd")[0] == 5 and numbers(tab, 2, ".count").sum() == 5
+
+  tab.reload()
+  tab.click("Trials")
+  expect tab.is_visible("No trial has been run yet.") and tab.count(css(".trial")) == 0
+}
+
+test "a trial leaves the opening debate and the results alone" {
+  set_time_limit(5m)
+  tab = open_world()
+  tab.click("8×")
+  tab.click("Trials")
+  tab.click("Run 100 swarms")
+  tab.click("Close")
+  expect becomes_true(10s, () => tab.count(css(".chosen")) == 1)
+  tab.click("Results")
+  expect tab.texts(css(".results td")).join(", ")
+    == "1, 20, On, Pine, The willow was better, 61 against 60, 91, No"
+  tab.click("Close")
+  tab.click("Trials")
+  expect numbers(tab, 1, "dd")[0] == 100
+}
+
+test "nothing done on the stage changes a trial, and only one runs at a time" {
+  set_time_limit(5m)
+  tab = open_world()
+  tab.click("Trials")
+  tab.click("Run 100 swarms")
+  tab.click("Close")
+  tab.click("75 L, 10% open")
+  tab.click("Fill it in")
+  tab.type("Quorum", "40")
+  tab.click("Pause")
+  wait(505ms)
+  tab.click("Trials")
+  expect numbers(tab, 1, "dd")[0] == 50 and tab.is_disabled("Run 100 swarms")
+  oaks_at_half = numbers(tab, 1, ".count")[0]
+  wait(500ms)
+  expect trial_texts(tab, 1, ".name") == ["Oak", "Pine", "Willow", "Starved"]
+  expect trial_texts(tab, 1, ".rules") == ["Quorum 20, head-butts on"]
+  expect numbers(tab, 1, "dd")[0] == 100 and numbers(tab, 1, ".count")[0] > oaks_at_half
+  expect tab.is_enabled("Run 100 swarms") and tab.is_disabled("Stop")
+}
+
+test "a trial takes the changes that wait for the next swarm" {
+  set_time_limit(5m)
+  tab = open_world()
+  tab.click("8×")
+  expect becomes_true(10s, () => tab.count(css(".chosen")) == 1)
+  tab.click("28 L, 5% open")
+  tab.type("Size", "40")
+  tab.type("Exposure", "0")
+  tab.press("escape")
+  tab.click("Trials")
+  run_trial(tab, swarms: 1)
+  expect trial_texts(tab, 1, ".offer")[2] == "40 L, 0% open, worth 100"
+  expect tab.texts(css(".willow .worth")) == ["Worth 61"]
+}
