@@ -112,17 +112,22 @@ dialog:has(.results) { width: 66rem; }
 .guide dt { font-weight: 600; color: var(--honey); }
 .guide dd { margin: 0; }
 
-dialog:has(.trials) { width: 84rem; }
+dialog:has(.trials) { width: 84rem; margin-top: 1rem; } /* Its buttons stay put as it grows. */
 .trial-controls p { margin: 0; }
 .trials { display: grid; grid-template-columns: repeat(auto-fill, minmax(min(19rem, 100%), 1fr)); gap: 0.75rem; }
-.trial { display: flex; flex-direction: column; padding: 0.6rem 0.75rem; border-radius: 0.6rem; background: rgb(0 0 0 / 0.3); font-variant-numeric: tabular-nums; }
+.trial { padding: 0.6rem 0.75rem; border-radius: 0.6rem; background: rgb(0 0 0 / 0.3); font-variant-numeric: tabular-nums; }
 .trial :is(h3, p, dl, dd) { margin: 0; }
 .trial header, .outcome p { display: flex; flex-wrap: wrap; align-items: baseline; gap: 0 0.5rem; }
 .trial .rules, .outcome .count { margin-inline-start: auto; }
 .trial :is(.rules, dt, .offer) { font-size: 12px; opacity: 0.8; }
-.trial .figures { display: flex; justify-content: space-between; gap: 0.5rem; margin-block: 0.25rem; }
+.trial .figures { display: flex; justify-content: space-between; align-items: end; gap: 0.5rem; margin-block: 0.25rem; }
 .figures dd { font-size: 1.4em; font-weight: 600; line-height: 1.1; }
 .outcome strong { color: var(--faction); }
+.trial svg { display: block; width: calc(100% - 1.25rem); margin-inline: 0.5rem 0.75rem; overflow: visible; }
+.outcome svg { background: color-mix(in srgb, var(--faction) 9%, transparent); }
+.outcome line { stroke: currentColor; opacity: 0.2; }
+.mark { fill: var(--faction); stroke: #17130f; }
+.scale { fill: currentColor; font-size: 12px; text-anchor: middle; opacity: 0.8; }
 
 /* Too wide for the table's cards, and too narrow for its roomy rows. A verdict takes two lines. */
 @media (48rem < width < 66rem) {
@@ -144,4 +149,5 @@ dialog:has(.trials) { width: 84rem; }
   .placard.swarm { grid-template: none; }
   .placard.swarm header { flex-direction: row; justify-content: space-between; }
   .chart { grid-area: auto; max-height: 13rem; }
+  main:has(.trials) .toasts { --toasts-inset: auto 1rem 1rem auto; } /* Keep them off its buttons. */
 }

@@ -1,10 +1,16 @@
 // The panel that runs trials, and sets them side by side.
 import ../life/figures
+import ../life/setup { Setup }
+import ../life/unseen { most_seconds }
 import ../life/trial { Trial, swarm_count }
 import ../picture/factions
 import ../rules/hollow { Site }
 import ./lab
+import ./marks { Row, percent_across }
 import ./session
+
+const scale_height = 30
+const ticks = List.filled_by(most_seconds / 30 + 1, k => k * 30)
 
 pub view Trials() {
   live is_running = lab.trials.running() is not none
@@ -54,21 +60,50 @@ view TrialCard(trial: Trial) {
         </dd>
       </div>
     </dl>
-    for k, home in figures.rows(trial.setup) key k {
-      (red, green, blue) = channels(home)
-      <div class="outcome" style.--faction="rgb({red} {green} {blue})">
-        <p>
-          <strong class="name">{home?.title else "Starved"}</strong>
-          if home is some(site) and trial.setup.hollows.get(site) is some(shape) {
-            <span class="offer">
-              "{shape.liters} L, {shape.exposure}% open, worth {shape.quality()}"
-            </span>
-          }
-          <strong class="count">"{figures.members(@endings, home).size}"</strong>
-        </p>
-      </div>
-    }
+    <div style.min-height="{marks.picture_height + scale_height}px">
+      for k, row in marks.lay_out(trial.setup, @endings) key k {
+        <OutcomeRow row={row} setup={trial.setup}/>
+      }
+      <svg
+        class="scale"
+        height={scale_height}
+        role="img"
+        aria-label="Seconds, from 0 to {most_seconds}"
+      >
+        for second in ticks { <text x="{percent_across(second)}%" y="13">"{second}"</text> }
+        <text x="50%" y="27">"Seconds"</text>
+      </svg>
+    </div>
   </section>
+}
+
+view OutcomeRow(row: Row, setup: Setup) {
+  (red, green, blue) = channels(row.home)
+
+  <div class="outcome" style.--faction="rgb({red} {green} {blue})">
+    <p>
+      <strong class="name">{row.home?.title else "Starved"}</strong>
+      if row.home is some(site) and setup.hollows.get(site) is some(shape) {
+        <span class="offer">
+          "{shape.liters} L, {shape.exposure}% open, worth {shape.quality()}"
+        </span>
+      }
+      <strong class="count">"{row.marks.size}"</strong>
+    </p>
+    <svg height={row.height()} aria-hidden="true">
+      for second in ticks {
+        <line x1="{percent_across(second)}%" x2="{percent_across(second)}%" y2="100%"/>
+      }
+      for mark in row.marks {
+        <circle
+          class="mark"
+          cx="{percent_across(mark.seconds)}%"
+          cy={row.y(mark)}
+          r={marks.radius}
+        />
+      }
+    </svg>
+  </div>
 }
 
 fn channels(home: Site?) -> (u8, u8, u8) {

@@ -1,4 +1,5 @@
-import test_tabs { BrowserTab, becomes_true, css, open_tab, wait }
+import test_tabs { BoundingBox, BrowserTab, becomes_true, css, open_tab, wait }
+import ../picture/factions
 import ../viewer { choose_experiment, open_world, run_trial, trial_texts }
 
 with test_tabs
@@ -6,6 +7,8 @@ with test_tabs
 fn numbers(tab: BrowserTab, trial: Int, part: Str) -> List<Int> {
   trial_texts(tab, trial, part).map(text => text.to_int() else panic("{text} isn't a number"))
 }
+
+fn center(box: BoundingBox) -> (F64, F64) { (box.x + box.width / 2, box.y + box.height / 2) }
 
 fn run_experiment(tab: BrowserTab, title: Str, swarms: Int = 100) {
   if tab.is_visible("Close") { tab.click("Close") }
@@ -21,6 +24,14 @@ test "every swarm starves in a bare wood" {
   expect trial_texts(tab, 1, "dt") == ["Finished", "Chose a best hollow", "Median seconds"]
   expect trial_texts(tab, 1, "dd") == ["100", "0", "–"]
   expect trial_texts(tab, 1, ".outcome") == ["Starved 100"]
+
+  // They stand in a pile at the scale's last mark, and some of each can be seen.
+  expect trial_texts(tab, 1, ".scale text")
+    == ["0", "30", "60", "90", "120", "150", "180", "Seconds"]
+  (end, _) = center(tab.bounding_box(css(".scale text", text: "180")))
+  pile = tab.bounding_boxes(css(".mark")).map(center)
+  expect pile.size == 100 and pile.all(((x, _)) => (x - end).abs() < 1)
+  for k in 1..100 { expect pile[k - 1].1 - pile[k].1 > 3 }
 }
 
 test "a patient trial finds the far prize, and a hasty one is quick to miss it" {
@@ -61,6 +72,7 @@ test "a trial's figures grow until it's stopped, and a reload forgets it" {
   expect trial_texts(tab, 1, "dd") == ["0", "0", "–"] and numbers(tab, 1, ".count") == [0, 0, 0]
   expect trial_texts(tab, 2, ".rules") == ["Quorum 35, head-butts off"]
   expect numbers(tab, 2, "dd")[0] == 5 and numbers(tab, 2, ".count").sum() == 5
+  expect tab.count(css(".mark")) == 5
 
   tab.reload()
   tab.click("Trials")
@@ -117,4 +129,37 @@ test "a trial takes the changes that wait for the next swarm" {
   run_trial(tab, swarms: 1)
   expect trial_texts(tab, 1, ".offer")[2] == "40 L, 0% open, worth 100"
   expect tab.texts(css(".willow .worth")) == ["Worth 61"]
+}
+
+test "two trials are wholly in view together on a laptop, with each row in its color" {
+  set_time_limit(5m)
+  tab = open_tab("/")
+  tab.resize(1366, 768)
+  for title in ["The far prize", "A hasty vote"] { run_experiment(tab, title) }
+  panel = tab.bounding_box(css("dialog"))
+  [first, second] = tab.bounding_boxes(css(".trial")) else panic("there aren't two trials")
+  expect first.y == second.y and first.x + first.width < second.x
+  expect panel.y >= 0 and first.y > panel.y
+  expect second.y + second.height < panel.y + panel.height <= 768
+
+  for k, site in [Site.oak, :birch, :pine, :willow] {
+    row = ".trial:last-child .outcome:nth-child({k + 1})"
+    (red, green, blue) = factions.channels(site)
+    expect tab.attribute(css(row), "style")?.contains("rgb({red} {green} {blue})") == true
+    expect tab.count(css("{row} .mark")) == numbers(tab, 2, ".count")[k]
+  }
+}
+
+test "four full trials can be read without scrolling sideways, at any width" {
+  set_time_limit(5m)
+  tab = open_tab("/")
+  for _ in 0..4 { run_experiment(tab, "Goldilocks") }
+  expect tab.count(css(".mark")) == 400 and tab.count(css(".name")) == 24
+  for width in [360, 500, 700, 820, 1024, 1366] {
+    tab.resize(width, 768)
+    expect viewer.fits_across(tab, width, css(".trial *, .trial-controls *"))
+    for number in 1..=4 {
+      expect not tab.overflows_horizontally(css(".trial:nth-child({number})"))
+    }
+  }
 }
