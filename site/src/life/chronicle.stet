@@ -48,14 +48,15 @@ pub spec fn Chronicle.continues(self, before: Chronicle, vote: Election) -> Bool
 
 pub fn Chronicle.turn_page(edit self) { (@samples, @is_closed, @is_steered) = ([], false, false) }
 
-pub fn Chronicle.note(edit self, debate: Debate) {
+// An election that only repeats one from a trial has a chart, but no result.
+pub fn Chronicle.note(edit self, debate: Debate, is_repeat: Bool = false) {
   spec has_ended = debate.election.outcome != :open
   spec is_due =
     not old @is_closed and (has_ended or old @samples.size <= debate.steps / steps_per_second)
   claim @is_closed == (old @is_closed or has_ended) and @is_steered == old @is_steered
   claim @samples.size == old @samples.size + if is_due { 1 } else { 0 }
   claim @continues(old self, debate.election)
-  claim if is_due and has_ended {
+  claim if is_due and has_ended and not is_repeat {
     @results.last() is some(last)
       and last.outcome == debate.election.outcome
       and last.quorum == debate.election.quorum
@@ -72,7 +73,7 @@ pub fn Chronicle.note(edit self, debate: Debate) {
     @samples.push(Sample { backing: Site.all.map(site => poll.tally(vote.scouts, site).backing) })
   }
 
-  if @is_closed { @add_result(debate, seconds) }
+  if @is_closed and not is_repeat { @add_result(debate, seconds) }
 }
 
 fn Chronicle.add_result(edit self, debate: Debate, seconds: Int) {

@@ -6,6 +6,10 @@ import ../rules/hollow { Hollow, Site }
 import ./chronicle { Chronicle }
 import ./debate { Debate, step_seconds, steps_per_gram }
 import ./setup { Setup, wild_hollows }
+import ./unseen { Swarm }
+
+// One of a trial's swarms, on the stage. It `is_what_if` once the viewer has changed its election.
+pub data Replay { trial: Int, number: Int, swarm: Swarm, is_what_if: Bool = false }
 
 // An open election follows each change to `setup`, and the next starts from it. The wood `is_wild`
 // until the viewer changes a hollow, and while it's wild it has new hollows each morning.
@@ -14,6 +18,7 @@ pub type World {
   pub readonly debate: Debate,
   pub readonly day: Day = Day {},
   pub readonly chronicle: Chronicle = Chronicle {},
+  pub readonly replay: Replay? = none,
   is_wild: Bool = true,
   steps: Size = 0,
   pub seed: Int,
@@ -52,9 +57,33 @@ pub type World {
       @chronicle.is_steered == (old @chronicle.is_steered or steps_in)
     }
   }
-  claim if @chronicle.is_closed {
+  claim if @chronicle.is_closed and not is_repeat(@replay) {
     @chronicle.results.last() is some(last) and last.is_steered == @chronicle.is_steered
   }
+  // A replay that's left alone is always on course for the ending that its trial recorded.
+  claim if @replay is some(replay) and not replay.is_what_if {
+    unseen.ending_if_left_alone(@debate) == replay.swarm.ending
+  }
+  claim every pub method {
+    if @replay is some(replay) and not replay.is_what_if {
+      identical(@chronicle.results, old @chronicle.results)
+    }
+  }
+
+fn is_repeat(replay: Replay?) -> Bool {
+  claim result == (replay is some(shown) and not shown.is_what_if)
+
+  replay?.is_what_if == false
+}
+
+pub proof fn replay_ends_as_recorded(world: World) {
+  spec outcome = world.debate.election.outcome
+  claim if world.replay is some(replay) and not replay.is_what_if and outcome != :open {
+    recorded = replay.swarm.ending
+    world.debate.steps / 60 == recorded.seconds
+      and outcome == if recorded.home is some(site) { :chosen(site) } else { :starved }
+  }
+}
 
 pub fn World.new(take setup: Setup, seed: Int) -> World {
   World { debate: setup.open_debate(seed), setup, seed }
@@ -64,6 +93,7 @@ pub fn World.call_swarm(edit self) {
   claim identical(@setup, old @setup) and identical(@chronicle.results, old @chronicle.results)
   claim @debate.election.outcome == :open and @debate.election.honey == full_honey
   claim every scout in @debate.election.scouts { scout.inspected.is_empty() }
+  claim @replay is none
 
   @begin_day(@setup)
 }
@@ -72,7 +102,7 @@ fn World.begin_day(edit self, take setup: Setup) {
   @seed += 1
   @setup = setup
   @chronicle.turn_page()
-  (@debate, @day) = (@setup.open_debate(@seed), Day {})
+  (@debate, @day, @replay) = (@setup.open_debate(@seed), Day {}, none)
 }
 
 pub fn World.step(edit self) {
@@ -94,6 +124,7 @@ pub fn World.step(edit self) {
   }
 
   claim if @day.steps > 0 { @chronicle.continues(old @chronicle, @debate.election) }
+  claim if @day.steps > 0 { identical(@replay, old @replay) } else { @replay is none }
   claim if not old @is_wild { identical(@setup, old @setup) and not @is_wild }
 
   @steps += 1
@@ -103,7 +134,7 @@ pub fn World.step(edit self) {
     @debate.step(is_piping: phase is :piping(_))
   }
 
-  @chronicle.note(@debate)
+  @chronicle.note(@debate, is_repeat: is_repeat(@replay))
   if @debate.election.outcome != :open { @day.steps_since_outcome += 1 }
   if @day.steps_since_outcome >= day.next_dawn_step {
     @begin_day(if @is_wild { Setup { ..@setup, hollows: wild_hollows(@seed) } } else { @setup })
@@ -148,6 +179,14 @@ spec fn World.keeps_swarm_of(self, before: World) -> Bool {
     and @debate.election.honey == before.debate.election.honey
     and (before.debate.election.outcome == :open
       or identical(@debate.election, before.debate.election))
+    and @keeps_replay_of(before)
+}
+
+// A replay turns into a "What if?" just if its hollows or rules change before the close.
+spec fn World.keeps_replay_of(self, before: World) -> Bool {
+  was = before.replay else return @replay is none
+  is_changed = before.debate.election.outcome == :open and @setup != before.setup
+  identical(@replay, some(Replay { ..was, is_what_if: was.is_what_if or is_changed }))
 }
 
 // The offer at this tree is now `wanted`, unless it's the chosen home, and the others are as they
@@ -162,14 +201,25 @@ spec fn World.offers(self, site: Site, wanted: Hollow?, before: World) -> Bool {
 // This comes before the change itself, which may close the election.
 fn World.step_in(edit self) {
   if @phase() == :debating { @chronicle.is_steered = true }
+  if @debate.election.outcome == :open and edit @replay is some(replay) { replay.is_what_if = true }
 }
 
 pub fn World.start_over(edit self, take setup: Setup) {
   claim identical(@setup, setup) and @debate.election.outcome == :open
-  claim identical(@chronicle.results, old @chronicle.results)
+  claim identical(@chronicle.results, old @chronicle.results) and @replay is none
 
   @is_wild = false
   @begin_day(setup)
+}
+
+// The swarm brings its own seed, so those that come after it are fresh.
+pub fn World.watch(edit self, trial: Int, number: Int, swarm: Swarm) {
+  claim identical(@replay, some(Replay { trial, number, swarm }))
+  claim identical(@setup, swarm.setup) and @day == Day {} and not @is_wild
+
+  @start_over(swarm.setup)
+  @debate = swarm.setup.open_debate(swarm.seed)
+  @replay = Replay { trial, number, swarm }
 }
 
 // The swarm's chosen home is left alone until the next morning.
@@ -212,8 +262,9 @@ pub fn World.fill_in(edit self, site: Site) {
   }
 
   if not @can_carve(site) { return }
-  if @setup.hollows.has(site) { @step_in() }
   @is_wild = false
+  if not @setup.hollows.has(site) { return }
+  @step_in()
   _ = @setup.hollows.swap_remove(site)
   @debate.election.fill_in(site)
 }
@@ -226,7 +277,7 @@ pub fn World.set_quorum(edit self, quorum: Quorum) {
   if quorum != @setup.quorum { @step_in() }
   @setup.quorum = quorum
   @debate.election.set_quorum(quorum)
-  @chronicle.note(@debate)
+  @chronicle.note(@debate, is_repeat: is_repeat(@replay))
 }
 
 pub fn World.allow_butting(edit self, allows: Bool) {

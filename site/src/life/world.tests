@@ -1,7 +1,9 @@
 import ../rules/election { election_with }
 import ../rules/poll
 import ./meddler { Meddling, Script, busy_script, meddle }
+import ./setup { Lesson }
 import ./stage
+import ./unseen { Ending }
 
 pub const snug = Hollow { liters: 40, exposure: 10 }
 
@@ -228,4 +230,91 @@ test "the results say which elections a busy viewer changed" {
 test "a result is marked just if its hollows or rules changed" (script: Script, seed: u8) {
   set_time_limit(2m)
   expect_marks_to_follow(script, seed)
+}
+
+// ## Replays
+
+// The first swarm in a deadlock that ends up in this home.
+fn deadlocked_swarm(home: Site?) -> Swarm {
+  var seed = 1000
+  loop {
+    swarm = unseen.hold_election(Lesson.deadlock.setup(), seed)
+    if swarm.ending.home == home { return swarm }
+    seed += 1
+  }
+}
+
+fn watching(swarm: Swarm) -> World {
+  var world = world_with([:oak, :willow])
+  run_until(edit world, :debating)
+  world.watch(1, 3, swarm)
+  world
+}
+
+fn ending_of(edit world: World) -> Ending {
+  while world.debate.election.outcome == :open { world.step() }
+  home = if world.debate.election.outcome is :chosen(site) { some(site) } else { none }
+  Ending { home, seconds: world.debate.steps / 60 }
+}
+
+test "a replay ends as recorded and adds no result, and the next swarm is fresh" {
+  swarm = deadlocked_swarm(:cherry)
+  var world = watching(swarm)
+  expect world.setup == Lesson.deadlock.setup() and world.phase() == :arriving
+  expect ending_of(edit world) == swarm.ending
+  world.set_quorum(30)
+  expect world.replay?.is_what_if == false and world.chronicle.results.is_empty()
+
+  run_until(edit world, :arriving)
+  expect world.replay is none and world.setup == Setup { ..Lesson.deadlock.setup(), quorum: 30 }
+  for seed in swarm.seed - 100..swarm.seed + 100 {
+    expect world.debate.bodies != world.setup.open_debate(seed).bodies
+  }
+
+  _ = ending_of(edit world)
+  expect world.chronicle.results.map(past => (past.number, past.quorum)) == [(1, 30)]
+}
+
+// Whether a replay became a "What if?", and whether its result, if any, says that they stepped in.
+fn replay_after(phase: Phase, meddlings: [Meddling]) -> (Bool?, List<Bool>) {
+  var world = watching(unseen.hold_election(world_with([:pine]).setup, 7))
+  run_until(edit world, phase)
+  for meddling in meddlings { meddle(edit world, meddling) }
+  _ = ending_of(edit world)
+  (world.replay?.is_what_if, marks_of(world))
+}
+
+test replay_after {
+  :debating, []                                        => (false, [])
+  :debating, [:carve(:pine, snug), :fill_in(:oak)]     => (false, [])
+  :arriving, [:set_quorum(20), :allow_butting(true)]   => (false, [])
+  :piping(:pine), [:carve(:oak, snug), :set_quorum(9)] => (false, [])
+  :debating, [:allow_butting(false)]                   => (true, [true])
+  :debating, [:fill_in(:pine)]                         => (true, [true])
+  :debating, [:carve(:pine, drafty), :carve(:pine, snug)] => (true, [true])
+  :arriving, [:allow_butting(false)]                   => (true, [false])
+  :arriving, [:set_quorum(21), :set_quorum(20)]        => (true, [false])
+  :debating, [:set_quorum(9), :call_swarm]             => (none, [false])
+}
+
+test "a change that itself closes a replay makes it a what-if, with a result" {
+  var world = watching(deadlocked_swarm(none))
+  run_until_ripe(edit world, :pine, 5)
+  world.set_quorum(5)
+  expect world.debate.election.outcome != :open
+  expect world.replay?.is_what_if == true and marks_of(world) == [true]
+}
+
+test "a replay ends as recorded, whatever was done to it the time before" (meddlings: Meddlings) {
+  set_time_limit(2m)
+  swarm = unseen.hold_election(Lesson.hasty_vote.setup(), meddlings.size)
+  var world = watching(swarm)
+  for meddling in meddlings {
+    meddle(edit world, meddling)
+    for _ in 0..300 { world.step() }
+  }
+
+  results = copy world.chronicle.results
+  world.watch(1, 3, swarm)
+  expect ending_of(edit world) == swarm.ending and world.chronicle.results == results
 }
