@@ -55,7 +55,9 @@ canvas.carvable { cursor: crosshair; }
   text-align: center;
 }
 
-.diary { top: 8%; color: var(--honey); }
+.diary, .left-alone { top: 8%; color: var(--honey); }
+.replay { left: 2.5%; top: 11.8%; padding: 0.15em 0.8em; border-radius: 0.8em; background: var(--placard); font-size: 1.1em; font-weight: 600; }
+.replay.what-if { background: var(--honey); color: #1c140c; }
 
 .placard {
   display: grid;
@@ -127,6 +129,10 @@ dialog:has(.trials) { width: 84rem; margin-top: 1rem; } /* Its buttons stay put 
 .outcome svg { background: color-mix(in srgb, var(--faction) 9%, transparent); }
 .outcome line { stroke: currentColor; opacity: 0.2; }
 .mark { fill: var(--faction); stroke: #17130f; }
+.outcome svg:has(.mark) { cursor: pointer; }
+.picked { fill: var(--faction); stroke: white; stroke-width: 2; }
+.picker { margin-top: 0.4rem; }
+.picker select { flex: 1 1 13rem; min-width: 0; }
 .scale { fill: currentColor; font-size: 12px; text-anchor: middle; opacity: 0.8; }
 
 /* Too wide for the table's cards, and too narrow for its roomy rows. A verdict takes two lines. */
@@ -145,6 +151,8 @@ dialog:has(.trials) { width: 84rem; margin-top: 1rem; } /* Its buttons stay put 
   .stage > :not(.site) { grid-column: 1 / -1; }
   .stage h1 { font-size: 1.5em; text-shadow: none; }
   .narration { min-height: 3.9em; padding: 0; background: none; font-size: 1em; text-align: start; }
+  .replay { justify-self: start; background: rgb(255 244 220 / 0.16); }
+  .left-alone { min-height: 0; }
   .placard { background: rgb(255 244 220 / 0.08); align-content: start; }
   .placard.swarm { grid-template: none; }
   .placard.swarm header { flex-direction: row; justify-content: space-between; }

@@ -90,8 +90,15 @@ view Page() {
       ></canvas>
       <div class="stage">
         <h1>"The Swarm Holds an Election"</h1>
+        if session.current.replay is some(replay) {
+          <p class="replay" class.what-if={replay.is_what_if} role="status">
+            {narration.label(replay)}
+          </p>
+        }
         <p class="narration" role="status">{narration.describe(session.current)}</p>
-        if hand.followed is some(id) {
+        if narration.left_alone(session.current) is some(recorded) {
+          <p class="narration left-alone" role="status">{recorded}</p>
+        } else if hand.followed is some(id) {
           <p class="narration diary">
             {diary.describe(id, session.current.debate.election.scouts[id])}
           </p>

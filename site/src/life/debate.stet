@@ -88,7 +88,10 @@ fn Debate.inspected_hollow(self, site: Site) -> Hollow {
 pub fn Debate.step(edit self, is_piping: Bool = false) {
   claim identical(@election.hollows, old @election.hollows)
   claim @election.quorum == old @election.quorum and @allows_butting == old @allows_butting
-  claim if old @election.outcome != :open { identical(@election, old @election) and @steps == old @steps }
+  claim if old @election.outcome != :open {
+    identical(@election, old @election) and @steps == old @steps
+  }
+
   claim if @election.outcome == :open {
     meal = if @steps % steps_per_gram == 0 { 1 } else { 0 }
     @steps == old @steps + 1 and @election.honey == old @election.honey - meal

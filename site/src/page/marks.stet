@@ -73,3 +73,10 @@ pub fn Row.height(self) -> F64 { F64(@top_level()) * @rise + 2 * margin }
 pub fn Row.y(self, mark: Mark) -> F64 { @height() - margin - F64(mark.level) * @rise }
 
 pub fn percent_across(seconds: Int) -> F64 { F64(seconds) * 100 / most_seconds }
+
+// The position of the swarm whose mark is nearest to a place in a row that's this wide.
+pub fn Row.nearest(self, x: F64, y: F64, width: F64) -> Size? {
+  @marks.min_by(
+    mark => (percent_across(mark.seconds) / 100 * width - x).hypot(@y(mark) - y)
+  )?.position
+}

@@ -1,5 +1,5 @@
 // A sentence on how the election stands.
-import ../life/world { World }
+import ../life/world { Replay, World }
 import ../rules/election { Election }
 import ../rules/hollow { Site }
 import ../rules/poll
@@ -44,4 +44,18 @@ fn verdict(vote: Election, site: Site) -> Text {
   } else {
     "and no hollow was better"
   }
+}
+
+pub fn label(replay: Replay) -> Text {
+  start = if replay.is_what_if { "What if? Trial" } else { "Replay of trial" }
+  "{start} {replay.trial}, swarm {replay.number}"
+}
+
+// What the trial recorded, once a "What if?" has closed.
+pub fn left_alone(world: World) -> Text? {
+  replay = try world.replay
+  if not replay.is_what_if or world.debate.election.outcome == :open { return none }
+  ending = replay.swarm.ending
+  home = ending.home else return "Left alone, it starved."
+  "Left alone, it chose the {home.name} at {ending.seconds} seconds."
 }

@@ -1,6 +1,7 @@
 // The page's state: the world, and how time passes in it.
 import ../life/opening
 import ../life/setup { Lesson }
+import ../life/unseen { Swarm }
 import ../life/world { World }
 import ../rules/day
 import ../rules/election { Quorum }
@@ -35,6 +36,8 @@ pub fn set_speed(times: Int) { @speed = times }
 pub fn call_swarm() { @current.call_swarm() }
 
 pub fn begin(lesson: Lesson) { @current.start_over(lesson.setup()) }
+
+pub fn watch(trial: Int, number: Int, swarm: Swarm) { @current.watch(trial, number, swarm) }
 
 pub fn set_quorum(quorum: Quorum) { @current.set_quorum(quorum) }
 

@@ -16,6 +16,7 @@ const butting_tip =
   "Scouts butt rival dancers to cut their dances short, which helps to break a tie."
 
 pub view Toolbar() {
+  var open_dialog: Text? = none
   live setup = session.current.setup
 
   <footer class="toolbar">
@@ -60,9 +61,15 @@ pub view Toolbar() {
       "Head-butts"
     </label>
     <div class="row end">
-      <DialogButton title="Guide" icon={icons.book_open}><Guide/></DialogButton>
-      <DialogButton title="Results" icon={icons.list_ordered}><Results/></DialogButton>
-      <DialogButton title="Trials" icon={icons.chart_scatter}><Trials/></DialogButton>
+      <DialogButton title="Guide" icon={icons.book_open} open={edit @open_dialog}>
+        <Guide/>
+      </DialogButton>
+      <DialogButton title="Results" icon={icons.list_ordered} open={edit @open_dialog}>
+        <Results/>
+      </DialogButton>
+      <DialogButton title="Trials" icon={icons.chart_scatter} open={edit @open_dialog}>
+        <Trials on.watch={@open_dialog = none}/>
+      </DialogButton>
       <Experiments/>
       <button
         class="primary"
@@ -90,15 +97,14 @@ view Experiments() {
   </menus.Menu>
 }
 
-view DialogButton(title: Str, icon: icons.Drawing, children: view()) {
-  var is_open = false
-
-  <button class="ghost" on.click={@is_open = true}><Icon name={icon}/>{title}</button>
-  if @is_open {
-    <Dialog aria-label={title} on.close={@is_open = false}>
+// `open` is the title of the dialog that's open.
+view DialogButton(title: Str, icon: icons.Drawing, edit open: Text?, children: view()) {
+  <button class="ghost" on.click={@open = title}><Icon name={icon}/>{title}</button>
+  if @open == title {
+    <Dialog aria-label={title} on.close={@open = none}>
       <h2>{title}</h2>
       children()
-      <footer><button on.click={@is_open = false}>"Close"</button></footer>
+      <footer><button on.click={@open = none}>"Close"</button></footer>
     </Dialog>
   }
 }

@@ -12,7 +12,7 @@ import ./session
 const scale_height = 30
 const ticks = List.filled_by(most_seconds / 30 + 1, k => k * 30)
 
-pub view Trials() {
+pub view Trials(on.watch) {
   live is_running = lab.trials.running() is not none
 
   <div class="row trial-controls">
@@ -30,13 +30,20 @@ pub view Trials() {
     </p>
   </div>
   <div class="trials">
-    for kept in lab.trials.kept key kept.number { <TrialCard trial={kept}/> }
+    for kept in lab.trials.kept key kept.number { <TrialCard trial={kept} on.watch={on.watch()}/> }
   </div>
   if lab.trials.kept.is_empty() { <p class="empty">"No trial has been run yet."</p> }
 }
 
-view TrialCard(trial: Trial) {
+view TrialCard(trial: Trial, on.watch) {
+  var picked = position_on_stage(trial)
   live endings = trial.endings()
+
+  fn watch() {
+    position = @picked else return
+    session.watch(trial.number, position + 1, trial.swarms[position])
+    on.watch()
+  }
 
   <section class="trial" aria-label="Trial {trial.number}">
     <header>
@@ -62,7 +69,7 @@ view TrialCard(trial: Trial) {
     </dl>
     <div style.min-height="{marks.picture_height + scale_height}px">
       for k, row in marks.lay_out(trial.setup, @endings) key k {
-        <OutcomeRow row={row} setup={trial.setup}/>
+        <OutcomeRow row={row} setup={trial.setup} picked={edit @picked}/>
       }
       <svg
         class="scale"
@@ -74,10 +81,29 @@ view TrialCard(trial: Trial) {
         <text x="50%" y="27">"Seconds"</text>
       </svg>
     </div>
+    if not @endings.is_empty() {
+      <div class="row picker">
+        <select aria-label="Swarm of trial {trial.number}" value={edit @picked}>
+          <option value="">"Pick a swarm, or its mark"</option>
+          for k, ending in @endings key k {
+            <option value="{k}">
+              "Swarm {k + 1}: {ending.home?.name else "starved"}, {ending.seconds} s"
+            </option>
+          }
+        </select>
+        <button disabled={@picked is none} on.click={watch()}>"Watch"</button>
+      </div>
+    }
   </section>
 }
 
-view OutcomeRow(row: Row, setup: Setup) {
+// The swarm that's being replayed starts out picked, so that it's easy to watch again.
+fn position_on_stage(trial: Trial) -> Size? {
+  replay = try session.current.replay
+  if replay.trial == trial.number { replay.number - 1 } else { none }
+}
+
+view OutcomeRow(row: Row, setup: Setup, edit picked: Size?) {
   (red, green, blue) = channels(row.home)
 
   <div class="outcome" style.--faction="rgb({red} {green} {blue})">
@@ -90,7 +116,13 @@ view OutcomeRow(row: Row, setup: Setup) {
       }
       <strong class="count">"{row.marks.size}"</strong>
     </p>
-    <svg height={row.height()} aria-hidden="true">
+    <svg
+      height={row.height()}
+      role="presentation"
+      on.click={
+        if row.nearest(event.x, event.y, event.width) is some(position) { @picked = position }
+      }
+    >
       for second in ticks {
         <line x1="{percent_across(second)}%" x2="{percent_across(second)}%" y2="100%"/>
       }
@@ -100,6 +132,14 @@ view OutcomeRow(row: Row, setup: Setup) {
           cx="{percent_across(mark.seconds)}%"
           cy={row.y(mark)}
           r={marks.radius}
+        />
+      }
+      if row.marks.first_where(mark => mark.position == @picked) is some(mark) {
+        <circle
+          class="picked"
+          cx="{percent_across(mark.seconds)}%"
+          cy={row.y(mark)}
+          r={marks.radius + 2}
         />
       }
     </svg>

@@ -1,4 +1,4 @@
-import test_tabs { BoundingBox, BrowserTab, becomes_true, css, open_tab, wait }
+import test_tabs { BoundingBox, BrowserTab, becomes_true, css, open_blank_tab, open_tab, wait }
 import ../picture/factions
 import ../viewer { choose_experiment, open_world, run_trial, trial_texts }
 
@@ -73,6 +73,7 @@ test "a trial's figures grow until it's stopped, and a reload forgets it" {
   expect trial_texts(tab, 2, ".rules") == ["Quorum 35, head-butts off"]
   expect numbers(tab, 2, "dd")[0] == 5 and numbers(tab, 2, ".count").sum() == 5
   expect tab.count(css(".mark")) == 5
+  expect trial_texts(tab, 1, "button").is_empty() and trial_texts(tab, 2, "button") == ["Watch"]
 
   tab.reload()
   tab.click("Trials")
@@ -157,9 +158,59 @@ test "four full trials can be read without scrolling sideways, at any width" {
   expect tab.count(css(".mark")) == 400 and tab.count(css(".name")) == 24
   for width in [360, 500, 700, 820, 1024, 1366] {
     tab.resize(width, 768)
-    expect viewer.fits_across(tab, width, css(".trial *, .trial-controls *"))
+    expect viewer.fits_across(tab, width, css(".trial :not(option), .trial-controls *"))
     for number in 1..=4 {
       expect not tab.overflows_horizontally(css(".trial:nth-child({number})"))
     }
   }
+}
+
+test "each swarm in a crowd can be picked by pointer, touch or keyboard" {
+  set_time_limit(5m)
+  tab = open_blank_tab()
+  tab.add_touch_screen()
+  tab.resize(1366, 768)
+  tab.visit("/")
+  run_experiment(tab, "A bare wood")
+  expect tab.is_disabled("Watch") and tab.count(css(".picked")) == 0
+  (row, pile) = (css(".outcome svg"), tab.bounding_boxes(css(".mark")).map(center))
+  frame = tab.bounding_box(row)
+  for k, (x, y) in pile {
+    tab.point_at(row, x - frame.x - 1, y - frame.y)
+    tab.pointer_down()
+    tab.pointer_up()
+    expect tab.texts(css("option:checked")) == ["Swarm {k + 1}: starved, 180 s"]
+  }
+
+  tab.finger_down(row, frame.width - 12, pile[16].1 - frame.y)
+  tab.finger_up()
+  expect tab.texts(css("option:checked")) == ["Swarm 17: starved, 180 s"]
+
+  tab.press_in("Swarm of trial 1", "down")
+  expect tab.texts(css("option:checked")) == ["Swarm 18: starved, 180 s"]
+  expect (center(tab.bounding_box(css(".picked"))).1 - pile[17].1).abs() < 1
+  tab.press("tab")
+  tab.press("enter")
+  expect tab.texts(css(".replay")) == ["Replay of trial 1, swarm 18"]
+  expect tab.count(css("dialog")) == 0
+}
+
+test "each mark is in its swarm's row, at its swarm's seconds" {
+  set_time_limit(5m)
+  tab = open_tab("/")
+  run_experiment(tab, "Deadlock", swarms: 12)
+  (start, _) = center(tab.bounding_box(css(".scale text", text: "0")))
+  (end, _) = center(tab.bounding_box(css(".scale text", text: "180")))
+  swarms = viewer.listed_swarms(tab, 1)
+  expect swarms.map(swarm => swarm.number) == List.filled_by(12, k => k + 1)
+  for k, ending in ["pine", "cherry", "starved"] {
+    boxes = tab.bounding_boxes(css(".outcome:nth-child({k + 1}) .mark"))
+    placed = boxes.map(box => ((center(box).0 - start) / (end - start) * 180).round())
+    expect not placed.is_empty()
+    expect placed == swarms.filter(swarm => swarm.ending == ending).map(swarm => F64(swarm.seconds))
+  }
+
+  times = swarms.filter(swarm => swarm.ending != "starved").map(swarm => swarm.seconds).sorted()
+  median = (times[times.size / 2] + times.reversed()[times.size / 2]) / 2
+  expect numbers(tab, 1, "dd") == [12, times.size, median]
 }
