@@ -33,6 +33,22 @@ pub view Guide() {
     <dd>
       "Point at the cluster for a lens. Click a scout to follow her, and the grass to let her go."
     </dd>
+    <dt>"Trials"</dt>
+    <dd>
+      "One election settles little, so a trial holds 100 out of sight, with the hollows and rules that a new swarm would get. It carries on while you watch or pause the stage, and adds nothing to Results. One runs at a time, and Stop ends it for good. The latest four are kept until you reload."
+    </dd>
+    <dt>"Marks"</dt>
+    <dd>
+      "Each of a trial's swarms is a mark in the row of its home, placed by its seconds. Those that end together pile up. A tie for the best hollow counts as best, and the median leaves out the starved."
+    </dd>
+    <dt>"Replay"</dt>
+    <dd>
+      "Pick a swarm by its mark or from the list, and press Watch. Its trial's hollows and rules replace the wood's. Left alone, it ends just as it did before, and adds nothing to Results."
+    </dd>
+    <dt>"What if?"</dt>
+    <dd>
+      "Change a replay's hollows or rules before the close, and it's a new election, even if you put them back. It goes in Results, and at the close the stage says how the swarm ended when it was left alone."
+    </dd>
     <dt>"Keys"</dt>
     <dd>
       "F follows the next scout, Shift+F the one before, and L lets her go. P pauses, and N calls a new swarm."
