@@ -75,8 +75,6 @@ pub fn median_seconds(endings: [Ending]) -> Int? {
   if times.is_empty() { return none }
   (lower, upper) = ((times.size - 1) / 2, times.size / 2)
   middle = (times[lower] + times[upper]) / 2
-  proof count_join(times[..lower + 1], times[lower + 1..], time => time <= middle)
-  proof count_join(times[..upper], times[upper..], time => time >= middle)
   prove times[..lower + 1].count(time => time <= middle) == lower + 1
   prove times[upper..].count(time => time >= middle) == times.size - upper
   middle
