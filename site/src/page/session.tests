@@ -151,3 +151,18 @@ test "a change that's put back is still a what-if, whose labels keep clear of th
     expect labels.all(box => labels.count(other => box.overlaps(other)) == 1)
   }
 }
+
+// A scout who sees two doors picks by the order that they were carved in, so that has to survive
+// the trip to the worker and into Wasm.
+test "replays end as recorded in a wood that was carved out of order" {
+  set_time_limit(5m)
+  tab = open_world(width: 1024, height: 600)
+  for tree in ["cherry", "birch"] { tab.click("Carve the {tree}") }
+  tab.click("Trials")
+  run_trial(tab, swarms: 4)
+  for swarm in listed_swarms(tab, 1) {
+    watch_swarm(tab, swarm)
+    expect finish(tab) == (swarm.ending, swarm.seconds)
+    tab.click("Trials")
+  }
+}
