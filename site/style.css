@@ -114,10 +114,11 @@ dialog:has(.results) { width: 66rem; }
 .guide dt { font-weight: 600; color: var(--honey); }
 .guide dd { margin: 0; }
 
-dialog:has(.trials) { width: 84rem; margin-top: 1rem; } /* Its buttons stay put as it grows. */
+dialog:has(.trials) { width: 84rem; margin-top: 1rem; }
 .trial-controls p { margin: 0; }
 .trials { display: grid; grid-template-columns: repeat(auto-fill, minmax(min(19rem, 100%), 1fr)); gap: 0.75rem; }
 .trial { padding: 0.6rem 0.75rem; border-radius: 0.6rem; background: rgb(0 0 0 / 0.3); font-variant-numeric: tabular-nums; }
+.trial.running { min-height: 32.5rem; } /* The buttons below stay put as its piles grow. */
 .trial :is(h3, p, dl, dd) { margin: 0; }
 .trial header, .outcome p { display: flex; flex-wrap: wrap; align-items: baseline; gap: 0 0.5rem; }
 .trial .rules, .outcome .count { margin-inline-start: auto; }
@@ -131,7 +132,7 @@ dialog:has(.trials) { width: 84rem; margin-top: 1rem; } /* Its buttons stay put 
 .mark { fill: var(--faction); stroke: #17130f; }
 .outcome svg:has(.mark) { cursor: pointer; }
 .picked { fill: var(--faction); stroke: white; stroke-width: 2; }
-.picker { margin-top: 0.4rem; }
+.picker { margin-bottom: 0.4rem; }
 .picker select { flex: 1 1 13rem; min-width: 0; }
 .scale { fill: currentColor; font-size: 12px; text-anchor: middle; opacity: 0.8; }
 

@@ -132,8 +132,8 @@ pub data Listed { text: Text, number: Int, ending: Text, seconds: Int }
 // The swarms that a trial's card offers to pick from.
 pub fn listed_swarms(tab: BrowserTab, trial: Int) -> List<Listed> {
   trial_texts(tab, trial, "option")[1..].map(text => {
-    ["Swarm", number, ending, seconds, "s"] = text.replace(":", "").replace(",", "").words().list()
-      else panic("{text} isn't a swarm")
+    ["Swarm", number, ending, seconds, "s"] =
+      text.replace(":", "").replace(",", "").words().list() else panic("{text} isn't a swarm")
     Listed {
       text,
       number: number.to_int() else panic("{text} has no number"),

@@ -12,7 +12,7 @@ const mark_seconds = 5
 
 // The rows share this much height, and each takes some for its heading. Tall piles are squeezed to
 // fit, like stacks of coins.
-pub const picture_height = 360
+const picture_height = 360
 const heading_height = 30
 const widest_rise = 7.0
 const margin = 5.0

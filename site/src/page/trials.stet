@@ -9,7 +9,6 @@ import ./lab
 import ./marks { Row, percent_across }
 import ./session
 
-const scale_height = 30
 const ticks = List.filled_by(most_seconds / 30 + 1, k => k * 30)
 
 pub view Trials(on.watch) {
@@ -45,7 +44,7 @@ view TrialCard(trial: Trial, on.watch) {
     on.watch()
   }
 
-  <section class="trial" aria-label="Trial {trial.number}">
+  <section class="trial" class.running={trial.is_running()} aria-label="Trial {trial.number}">
     <header>
       <h3>"Trial {trial.number}"</h3>
       if trial.is_running() { <span class="badge primary">"Running"</span> }
@@ -67,20 +66,6 @@ view TrialCard(trial: Trial, on.watch) {
         </dd>
       </div>
     </dl>
-    <div style.min-height="{marks.picture_height + scale_height}px">
-      for k, row in marks.lay_out(trial.setup, @endings) key k {
-        <OutcomeRow row={row} setup={trial.setup} picked={edit @picked}/>
-      }
-      <svg
-        class="scale"
-        height={scale_height}
-        role="img"
-        aria-label="Seconds, from 0 to {most_seconds}"
-      >
-        for second in ticks { <text x="{percent_across(second)}%" y="13">"{second}"</text> }
-        <text x="50%" y="27">"Seconds"</text>
-      </svg>
-    </div>
     if not @endings.is_empty() {
       <div class="row picker">
         <select aria-label="Swarm of trial {trial.number}" value={edit @picked}>
@@ -94,6 +79,15 @@ view TrialCard(trial: Trial, on.watch) {
         <button disabled={@picked is none} on.click={watch()}>"Watch"</button>
       </div>
     }
+    <div>
+      for k, row in marks.lay_out(trial.setup, @endings) key k {
+        <OutcomeRow row={row} setup={trial.setup} picked={edit @picked}/>
+      }
+      <svg class="scale" height="30" role="img" aria-label="Seconds, from 0 to {most_seconds}">
+        for second in ticks { <text x="{percent_across(second)}%" y="13">"{second}"</text> }
+        <text x="50%" y="27">"Seconds"</text>
+      </svg>
+    </div>
   </section>
 }
 
