@@ -1,7 +1,8 @@
 // How to read the picture, and what to try.
 
 pub view Guide() {
-  <p>
+  // Otherwise the focus would start on "Close", and scroll a short screen to the end.
+  <p tabindex="-1" autofocus style.outline="none">
     "A swarm has three minutes of honey, and a hundred scouts to find it a home. Nobody is in charge."
   </p>
   <dl class="guide">

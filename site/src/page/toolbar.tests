@@ -165,3 +165,11 @@ test "the guide explains trials and replays" {
   topics = tab.texts(css(".guide dt"))
   expect ["Trials", "Marks", "Replay", "What if?"].all(topic => topics.has(topic))
 }
+
+test "the guide opens at its top on a screen that's too short for it" {
+  set_time_limit(5m)
+  tab = open_tab("/")
+  tab.resize(1366, 600)
+  tab.click("Guide")
+  expect tab.bounding_box(css("dialog h2")).y > 0
+}
