@@ -35,6 +35,14 @@ These are proved of the world that plays the election out, in site/src/life.
 9. **The chart's figures are the backers.** There's one count for each second and one at the close. Each is exact when it's taken, and is never rewritten. The results change only when an election closes.
 10. **The cloud is sent only to the door of a hollow that had both quorums,** and the countdown to its takeoff never stalls.
 11. **A result says that the viewer stepped in exactly when its hollows or rules changed during its debate,** which runs from the end of the swarm's arrival to the close. A change that's put back counts, and so does one that closes the election. An action that changes nothing doesn't, and a change after the close marks neither that election nor the next.
+12. **A replay that's left alone ends as its trial recorded,** with the same outcome at the same second, and never changes the results. It has its swarm's hollows and rules, and stays a replay until the next swarm.
+13. **A replay becomes a "What if?" exactly when its hollows or rules change before the close,** even during the arrival, and stays one if they're put back.
+
+These are proved of the trials, in site/src/life and site/src/page/marks.stet.
+
+14. **A trial records how each swarm would end if left alone,** with the hollows and rules that the trial began with. It counts them in the order that they started, up to 100, with none skipped or repeated. No two swarms of a visit's trials have the same seed.
+15. **One trial runs at a time, and one that has ended or been stopped never changes.** They're numbered from 1, and the latest four are kept.
+16. **Each finished swarm has exactly one mark,** in the row of its ending and with its own seconds, and a row's count is the number of its marks. The swarms that chose a best hollow are just those whose hollow no other outranks in worth. At least half of those that found a home took no longer than the median, and at least half took no less.
 
 The proofs stop at those values, and don't rule out a panic. They say nothing of where a bee is, what's drawn or printed, or whether a control makes the right move. Ranges and indexes that aren't proved are checked at run time.
 
@@ -47,6 +55,11 @@ The rest is only tested:
 - That a click or the keyboard can follow a scout, that a second finger can't spoil a carving, and that a thumb can scroll to the toolbar.
 - That the controls reach the world, and that the placards, gauges, chart and results print its figures, before the close and after it. That covers the worths, the backers that a full hollow lacks, and "Yes" or "No" for stepping in.
 - That the chart's marks line up with its lines, its initials never overlap, and both are large enough on a laptop and a phone.
+- That running or stopping a trial changes neither the stage nor Results, that nothing done on the stage changes a trial, and that a trial takes what "New swarm" would get.
+- That a replay matches its trial in a browser, at other speeds and after a pause. The trial runs as Wasm and the stage as JavaScript, and the proof takes the two to give the same answers.
+- That a "What if?" gets its row in Results, that the swarm after a replay is fresh, and that the stage has the right labels.
+- That the panel prints a trial's figures, that the median is rounded down, that each mark is drawn at its seconds and hides no other, and that a swarm can be picked by pointer, touch or keyboard.
+- That Results and Trials need no sideways scrolling, at a sample of widths from 360 to 1366.
 - That every starved swarm ends with the same sentence.
 - That a patient swarm usually finds a clearly better hollow, a hasty one doesn't, and head-butts settle ties sooner. A swarm can choose badly, or starve.
 - What's drawn. Tests look for the trees, hollows, bees, ripples, sparks, trails, lens, cloud and comb on a software GPU. It hasn't been run on a real one.
@@ -64,12 +77,15 @@ The rest is only tested:
 - Rims and gauges show the scouts inside, and stop at full. A full hollow's placard has the true number inside, and how many more backers it needs. If it's full at the close and isn't chosen, its rim and gauge turn gray, and its placard says that it lost. The winner's says how many it won with inside.
 - Results and Trials show everything without scrolling sideways, at any width from 360 up.
 - When an election ends, its hollows and tallies stay on view as they were at that moment. Later changes wait for the next swarm: the tree's placard says so, its button has the coming shape, and the trunk has that shape's outline. The chosen hollow can't be touched until then. Every swarm finds the hollows empty.
-- The viewer's work isn't kept. A reload starts afresh, without their hollows, rules or results. An experiment replaces the wood and the rules, with no undo. Results has the latest 100 elections.
+- A trial's marks pile up where they'd overlap, and tall piles are squeezed so that a trial fits a laptop's screen. A click or a tap in a row picks the nearest mark, and the list above has every swarm by number.
+- "Watch" leaves the pause and the speed as they were, as an experiment does. "New swarm" ends a replay, and calls a fresh swarm.
+- If the code that runs a trial can't be downloaded, the trial stops and the page says so.
+- The viewer's work isn't kept. A reload starts afresh, without their hollows, rules, results or trials. An experiment replaces the wood and the rules, with no undo. Results has the latest 100 elections.
 - Every visit opens on the same debate. Until the viewer changes a hollow or picks an experiment, each dawn brings new hollows. A click that leaves a hollow as it was isn't a change.
 
 ## The code
 
-It's in site/src. rules/ has the election, in whole numbers. life/ plays it out in space and time, starting from world.stet. picture/ draws that, starting from scene.stet, with no images. page/ has the labels and the controls.
+It's in site/src. rules/ has the election, in whole numbers. life/ plays it out in space and time, starting from world.stet. picture/ draws that, starting from scene.stet, with no images. page/ has the labels and the controls. page/lab.stet runs the trials in a worker, a swarm at a time, by life/unseen.stet. Measured by hand in Chromium, a trial took 4 to 8 seconds.
 
     stet prove --thorough
     stet test --thorough --scripts
@@ -79,4 +95,4 @@ The last line saves a picture in tmp/screenshots.
 
 The page's tests watch the opening debate, which any change to how scouts move will alter. life/opening.tests says what it has to show, and a bee may also come to cover a pixel that a test reads.
 
-The page uses Stet's look, data table, dialog, menus, toasts, tooltips, shortcuts and icons. It leaves out extra/zoomable, which would enlarge the canvas's pixels and take over the drag that carves. The lens draws the scene again instead.
+The page uses Stet's look, data table, dialog, menus, toasts, tooltips, shortcuts and icons. It leaves out extra/zoomable, which would enlarge the canvas's pixels and take over the drag that carves. The lens draws the scene again instead. A trial's hollows are the headings of its picture's rows, so they aren't a data table. Its swarms are in the browser's own select, since the combobox would need typing on a phone.

@@ -1,8 +1,8 @@
 // The panel that runs trials, and sets them side by side.
 import ../life/figures
 import ../life/setup { Setup }
-import ../life/unseen { most_seconds }
 import ../life/trial { Trial, swarm_count }
+import ../life/unseen { most_seconds }
 import ../picture/factions
 import ../rules/hollow { Site }
 import ./lab
