@@ -185,5 +185,5 @@ test "sliders that were left open can't touch the hollow once it's chosen, and n
   wait(1s)
   backing = viewer.twin_at_close().debate.election.scouts.count(scout => scout.backs == :pine)
   expect tab.texts(css(".site.pine"))
-    == ["Pine {backing} for 20 of 20 at the close Worth 60 40 L, 50% open"]
+    == ["Pine {backing} for Won with 20 inside Worth 60 40 L, 50% open"]
 }
