@@ -7,7 +7,21 @@ A homeless swarm hangs from an apple bough, with three minutes of honey. Its hun
 - **Hold a trunk** to hollow it out. Drag sideways to open or narrow the door, and up or down for the size. The button under each tree has sliders, and can fill the hollow in.
 - **Point at the cluster** for a lens, and **click a scout** to follow her and read what she has seen. F follows the next scout, Shift+F the one before, and L lets her go.
 - **Change the rules:** set the quorum, or forbid head-butts. **Experiments** has six setups for a class, and **Results** lists how each election ended, and whether you stepped in. P pauses, and N calls a new swarm.
+- **Undo,** or U, takes back your last change to the hollows or rules.
 - **Trials** holds a hundred elections out of sight, and sets up to four such trials side by side. Pick any of their swarms to watch it on the stage, and meddle with it to ask "What if?"
+
+## Undo
+
+- One change is a whole press on a trunk, a whole drag of a slider, one key's step of a slider, "Carve", "Fill it in", or a flip of "Head-butts". An action that ends with the hollows and rules as they began isn't a change, so the one before it can still be undone.
+- One Undo takes back one whole change, and leaves every earlier change in place. It never gives back honey or time, and it works while paused. A wood that was untouched before the change is untouched again, so the next dawn brings new hollows.
+- There's one step, and no redo. With nothing to take back, or while a trunk or a slider is held, the button is disabled and U does nothing. Otherwise its tip says what it would take back.
+- Each new swarm starts with nothing to undo, however it came. A trial keeps the hollows and rules that it began with.
+
+Undo can't make it as though a change had never been made where that would break one of the rules below, so there the rule wins:
+
+- A hollow that was filled in comes back as a new site. Scouts who knew or backed it have to find it again (rule 1).
+- An election that a change has closed stays closed, and an Undo after the close is for the next swarm (rule 6). A change to the hollow that has since been chosen can't be undone, so the button is disabled (rule 8).
+- A change during the debate still counts as stepping in once it's undone, and so does an Undo during the debate (rule 11). A "What if?" stays one (rule 13).
 
 ## Trials
 
