@@ -10,6 +10,7 @@ pub type Meddling =
   | fill_in(Site)
   | set_quorum(Quorum)
   | allow_butting(Bool)
+  | undo
   | call_swarm
 
 pub fn meddle(edit wood: World, meddling: Meddling) {
@@ -18,6 +19,7 @@ pub fn meddle(edit wood: World, meddling: Meddling) {
     :fill_in(site) => wood.fill_in(site)
     :set_quorum(quorum) => wood.set_quorum(quorum)
     :allow_butting(allows) => wood.allow_butting(allows)
+    :undo => wood.undo()
     :call_swarm => wood.call_swarm()
   }
 }

@@ -6,6 +6,17 @@ import ./debate { Debate }
 
 pub data Setup { hollows: Map<Site, Hollow>, quorum: Quorum = 20, allows_butting: Bool = true }
 
+// A part of a Setup that the viewer can change.
+pub type Setting = hollow(Site) | quorum | butting
+
+pub fn Setup.agrees_on(self, setting: Setting, other: Setup) -> Bool {
+  match setting {
+    :hollow(site) => @hollows.get(site) == other.hollows.get(site)
+    :quorum => @quorum == other.quorum
+    :butting => @allows_butting == other.allows_butting
+  }
+}
+
 // The seed settles all that's left to chance.
 pub fn Setup.open_debate(self, seed: Int) -> Debate {
   var debate = Debate(Election(@hollows, @quorum), seed)

@@ -5,7 +5,8 @@ import ../rules/election { Election, Quorum, full_honey }
 import ../rules/hollow { Hollow, Site }
 import ./chronicle { Chronicle }
 import ./debate { Debate, step_seconds, steps_per_gram }
-import ./setup { Setup, wild_hollows }
+import ./setup { Setting, Setup, wild_hollows }
+import ./undo { Checkpoint, History }
 import ./unseen { Swarm }
 
 // One of a trial's swarms, on the stage. It `is_what_if` once the viewer has changed its election.
@@ -20,6 +21,7 @@ pub type World {
   pub readonly chronicle: Chronicle = Chronicle {},
   pub readonly replay: Replay? = none,
   is_wild: Bool = true,
+  history: History = History(),
   steps: Size = 0,
   pub seed: Int,
 }
@@ -102,6 +104,7 @@ fn World.begin_day(edit self, take setup: Setup) {
   @seed += 1
   @setup = setup
   @chronicle.turn_page()
+  @history.forget()
   (@debate, @day, @replay) = (@setup.open_debate(@seed), Day {}, none)
 }
 
@@ -199,7 +202,8 @@ spec fn World.offers(self, site: Site, wanted: Hollow?, before: World) -> Bool {
 }
 
 // This comes before the change itself, which may close the election.
-fn World.step_in(edit self) {
+fn World.step_in(edit self, setting: Setting) {
+  @history.note(Checkpoint { setting, setup: @setup, is_wild: @is_wild })
   if @phase() == :debating { @chronicle.is_steered = true }
   if @debate.election.outcome == :open and edit @replay is some(replay) { replay.is_what_if = true }
 }
@@ -245,7 +249,7 @@ pub fn World.carve(edit self, site: Site, hollow: Hollow) {
     and identical(@debate.election.scouts, old @debate.election.scouts)
 
   if not @can_carve(site) or @setup.hollows.get(site) == hollow { return }
-  @step_in()
+  @step_in(:hollow(site))
   @is_wild = false
   @setup.hollows[site] = hollow
   @debate.carve(site, hollow)
@@ -261,10 +265,9 @@ pub fn World.fill_in(edit self, site: Site) {
     }
   }
 
-  if not @can_carve(site) { return }
+  if not @can_carve(site) or not @setup.hollows.has(site) { return }
+  @step_in(:hollow(site))
   @is_wild = false
-  if not @setup.hollows.has(site) { return }
-  @step_in()
   _ = @setup.hollows.swap_remove(site)
   @debate.election.fill_in(site)
 }
@@ -274,7 +277,7 @@ pub fn World.set_quorum(edit self, quorum: Quorum) {
   claim @keeps_swarm_of(old self)
     and identical(@debate.election.scouts, old @debate.election.scouts)
 
-  if quorum != @setup.quorum { @step_in() }
+  if quorum != @setup.quorum { @step_in(:quorum) }
   @setup.quorum = quorum
   @debate.election.set_quorum(quorum)
   @chronicle.note(@debate, is_repeat: is_repeat(@replay))
@@ -284,6 +287,41 @@ pub fn World.allow_butting(edit self, allows: Bool) {
   claim identical(@setup, Setup { ..old @setup, allows_butting: allows })
   claim @keeps_swarm_of(old self) and identical(@debate.election, old @debate.election)
 
-  if allows != @setup.allows_butting { @step_in() }
+  if allows != @setup.allows_butting { @step_in(:butting) }
   (@setup.allows_butting, @debate.allows_butting) = (allows, allows)
+}
+
+// ## Undo
+
+// What an Undo would go back to. Not even that can touch the chosen home.
+pub fn World.undoable(self) -> read Checkpoint? {
+  last = try @history.last
+  if last.setting is :hollow(site) and not @can_carve(site) { none } else { last }
+}
+
+// The election sees this as it would any other change by the viewer.
+pub fn World.undo(edit self) {
+  before = copy (@undoable() else return)
+  match before.setting {
+    :hollow(site) => {
+      if before.setup.hollows.get(site) is some(shape) {
+        @carve(site, shape)
+      } else {
+        @fill_in(site)
+      }
+
+      @restore_wood(before)
+    }
+    :quorum => @set_quorum(before.setup.quorum)
+    :butting => @allow_butting(before.setup.allows_butting)
+  }
+
+  @history.forget()
+}
+
+// A wood that's back as it was is as wild as it was, and lists its hollows in the same order.
+fn World.restore_wood(edit self, before: Checkpoint) {
+  if @setup.hollows != before.setup.hollows { return }
+  (@setup.hollows, @is_wild) = (before.setup.hollows, before.is_wild)
+  @debate.election.reorder(@setup.hollows)
 }

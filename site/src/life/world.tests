@@ -16,7 +16,7 @@ pub fn run_until(edit world: World, phase: Phase) {
 }
 
 // Runs until this many scouts are inside a hollow, and as many back it.
-fn run_until_ripe(edit world: World, site: Site, count: Int) {
+pub fn run_until_ripe(edit world: World, site: Site, count: Int) {
   loop {
     tally = poll.tally(world.debate.election.scouts, site)
     if tally.inside >= count and tally.backing >= count { return }
@@ -185,6 +185,9 @@ test marks_after {
   :debating, [:carve(:pine, snug), :fill_in(:oak)]     => [false, false]
   :debating, [:set_quorum(20), :allow_butting(true)]   => [false, false]
   :debating, [:set_quorum(9), :call_swarm]             => [false, false]
+  :debating, [:fill_in(:pine), :undo]                  => [true, false]
+  :debating, [:undo]                                   => [false, false]
+  :arriving, [:fill_in(:pine), :undo]                  => [false, false]
   :arriving, [:carve(:oak, snug), :fill_in(:pine)]     => [false, false]
   :arriving, [:set_quorum(9), :allow_butting(false)]   => [false, false]
   :piping(:pine), [:carve(:oak, snug), :fill_in(:oak)] => [false, false]
@@ -294,6 +297,8 @@ test replay_after {
   :debating, [:carve(:pine, drafty), :carve(:pine, snug)] => (true, [true])
   :arriving, [:allow_butting(false)]                   => (true, [false])
   :arriving, [:set_quorum(21), :set_quorum(20)]        => (true, [false])
+  :arriving, [:fill_in(:pine), :undo]                  => (true, [false])
+  :piping(:pine), [:carve(:oak, snug), :undo]          => (false, [])
   :debating, [:set_quorum(9), :call_swarm]             => (none, [false])
 }
 

@@ -169,6 +169,14 @@ pub fn Election.carve(edit self, site: Site, hollow: Hollow) {
   if @outcome == :open { @hollows[site] = hollow }
 }
 
+// Lists the same hollows in another order, which settles a scout's pick between two doors.
+pub fn Election.reorder(edit self, hollows: Map<Site, Hollow>) {
+  claim identical(self, Election { ..old self, hollows: @hollows }) and @hollows == old @hollows
+  claim if @outcome == :open and @hollows == hollows { identical(@hollows, hollows) }
+
+  if @outcome == :open and @hollows == hollows { @hollows = hollows }
+}
+
 pub fn Election.fill_in(edit self, site: Site) {
   claim if old @outcome == :open { not @hollows.has(site) } else { identical(self, old self) }
   claim every other: Site {
