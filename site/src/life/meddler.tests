@@ -2,14 +2,18 @@
 import ../rules/day { steps_per_second }
 import ../rules/election { Quorum }
 import ../rules/hollow { Hollow, Site }
-import ./setup { Setup }
+import ./setup { Setting, Setup }
 import ./world { World }
+
+pub type Finger = Int where 1 <= it <= 2
 
 pub type Meddling =
   | carve(Site, Hollow)
   | fill_in(Site)
   | set_quorum(Quorum)
   | allow_butting(Bool)
+  | grab(Finger, Setting)
+  | release(Finger)
   | undo
   | call_swarm
 
@@ -19,6 +23,8 @@ pub fn meddle(edit wood: World, meddling: Meddling) {
     :fill_in(site) => wood.fill_in(site)
     :set_quorum(quorum) => wood.set_quorum(quorum)
     :allow_butting(allows) => wood.allow_butting(allows)
+    :grab(finger, setting) => wood.grab(finger, setting)
+    :release(finger) => wood.release(finger)
     :undo => wood.undo()
     :call_swarm => wood.call_swarm()
   }

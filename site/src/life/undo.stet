@@ -4,11 +4,37 @@ import ./setup { Setting, Setup }
 // How things stood just before the viewer changed one setting.
 pub data Checkpoint { setting: Setting, setup: Setup, is_wild: Bool }
 
-// `last` is from before the last whole change.
-pub type History { pub readonly last: Checkpoint? = none }
+// `last` is from before the last whole change. `grips` has the setting that each pointer is
+// holding, and `under_way` has where each of those began, once it has moved.
+pub type History {
+  pub readonly last: Checkpoint? = none,
+  pub readonly grips: Map<Int, Setting> = Map(),
+  pub readonly under_way: Map<Setting, Checkpoint> = Map(),
+}
 
 pub fn History.new() -> History { History {} }
 
-pub fn History.note(edit self, take before: Checkpoint) { @last = before }
+pub fn History.is_held(self, setting: Setting) -> Bool { @grips.any((_, held) => held == setting) }
 
-pub fn History.forget(edit self) { @last = none }
+pub fn History.grab(edit self, pointer: Int, setting: Setting) { @grips[pointer] = setting }
+
+// A setting is about to move. That's a whole change unless it's being held.
+pub fn History.note(edit self, take before: Checkpoint) {
+  if not @is_held(before.setting) {
+    @last = before
+  } else if not @under_way.has(before.setting) {
+    @under_way[before.setting] = before
+  }
+}
+
+// If that ends a drag, this gives where it began. It's a change unless it has come back there.
+pub fn History.release(edit self, pointer: Int, now: Setup) -> Checkpoint? {
+  setting = try @grips.swap_remove(pointer)
+  if @is_held(setting) { return none }
+  start = try @under_way.swap_remove(setting)
+  if not now.agrees_on(setting, start.setup) { @last = start }
+  start
+}
+
+// Whatever is held stays held, and the rest of its drag is a change of its own.
+pub fn History.forget(edit self) { (@last, @under_way) = (none, Map()) }

@@ -1,4 +1,4 @@
-import ../rules/hollow { Hollow }
+import ../rules/hollow { Hollow, Site }
 import ../rules/poll
 import ./meddler { Meddling, meddle }
 import ./setup { Lesson }
@@ -109,4 +109,132 @@ test "each new swarm starts with nothing to undo" {
 
   wood.undo()
   expect wood.undoable() is none and not wood.setup.hollows.has(:oak)
+}
+
+// ## Drags
+
+const roomy = Hollow { liters: 70, exposure: 10 }
+
+// The oak's size, the quorum and the rule on head-butts, which begin as 40, 20 and true.
+fn settings_after(meddlings: [Meddling]) -> (Int?, Int, Bool) {
+  var wood = world_with([:oak])
+  for meddling in meddlings { meddle(edit wood, meddling) }
+  (wood.setup.hollows.get(:oak)?.liters, wood.setup.quorum, wood.setup.allows_butting)
+}
+
+test "two fingers make a change each, and the one that ends last is undone" {
+  both: List<Meddling> = [
+    :grab(1, :hollow(:oak)),
+    :carve(:oak, roomy),
+    :grab(2, :quorum),
+    :set_quorum(30),
+  ]
+  expect settings_after(both + [:release(1), :undo, :release(2)]) == (70, 30, true)
+  expect settings_after(both + [:release(1), :release(2), :undo, :undo]) == (70, 20, true)
+  expect settings_after(both + [:release(2), :release(1), :undo, :undo]) == (40, 30, true)
+}
+
+test "a flip in the middle of a drag outlasts it, or is the last change if the drag comes back" {
+  start: List<Meddling> = [:grab(1, :quorum), :set_quorum(30), :allow_butting(false)]
+  expect settings_after(start + [:set_quorum(35), :release(1), :undo]) == (40, 20, false)
+  expect settings_after(start + [:set_quorum(20), :release(1), :undo]) == (40, 20, true)
+}
+
+test "two fingers on one hollow make one change" {
+  expect settings_after([
+    :grab(1, :hollow(:oak)), :carve(:oak, roomy), :grab(2, :hollow(:oak)), :release(1),
+    :fill_in(:oak), :release(2), :undo,
+  ]) == (40, 20, true)
+}
+
+test "a drag that outlasts its swarm can be undone only as far as the new one found it" {
+  start: List<Meddling> = [:grab(1, :quorum), :set_quorum(30), :call_swarm]
+  expect settings_after(start + [:release(1), :undo]) == (40, 30, true)
+  expect settings_after(start + [:set_quorum(33), :set_quorum(35), :release(1), :undo])
+    == (40, 30, true)
+}
+
+test "a pointer whose release was never heard ends that change at its next press" {
+  expect settings_after([
+    :grab(1, :quorum), :set_quorum(30), :grab(1, :hollow(:oak)), :release(1), :undo,
+  ]) == (40, 20, true)
+}
+
+fn is_wild_after(meddlings: [Meddling]) -> Bool {
+  var wood = world_with([:oak])
+  for meddling in meddlings { meddle(edit wood, meddling) }
+  offered = copy wood.setup.hollows
+  run_until(edit wood, :debating)
+  run_until(edit wood, :arriving)
+  wood.setup.hollows != offered
+}
+
+test "a wood is wild again after a drag that comes back or is undone, unless another change stands" {
+  start: List<Meddling> = [:grab(1, :hollow(:oak)), :carve(:oak, roomy)]
+  expect is_wild_after(start + [:carve(:oak, snug), :release(1)])
+  expect is_wild_after(start + [:release(1), :undo])
+  expect not is_wild_after(start + [:release(1)])
+  expect not is_wild_after(start + [:carve(:pine, snug), :release(1), :undo])
+}
+
+// These have few values, so that a drag often ends where it began.
+type Notch = Int where 0 <= it <= 2
+type Path = List<Notch> where it.size <= 4
+
+type Gesture =
+  | drag_trunk(Site, Path)
+  | drag_quorum(Path)
+  | press_key(Notch)
+  | fill_in(Site)
+  | flip
+  | undo
+  | call_swarm
+
+fn perform(edit wood: World, gesture: Gesture) {
+  match gesture {
+    :drag_trunk(site, path) => drag(
+      edit wood,
+      :hollow(site),
+      path.map(notch => Meddling.carve(site, Hollow { liters: 40 + notch, exposure: 10 })),
+    )
+    :drag_quorum(path) =>
+      drag(edit wood, :quorum, path.map(notch => Meddling.set_quorum(20 + notch)))
+    :press_key(notch) => wood.set_quorum(20 + notch)
+    :fill_in(site) => wood.fill_in(site)
+    :flip => wood.allow_butting(not wood.setup.allows_butting)
+    :undo => wood.undo()
+    :call_swarm => wood.call_swarm()
+  }
+}
+
+fn drag(edit wood: World, setting: Setting, moves: [Meddling]) {
+  wood.grab(1, setting)
+  for move in moves {
+    meddle(edit wood, move)
+    wood.step()
+    held = copy wood.setup
+    wood.undo()
+    expect wood.setup == held
+  }
+
+  wood.release(1)
+}
+
+// The model keeps all the hollows and rules from before the last gesture that changed any.
+test "an Undo goes back to just before the last gesture that changed anything" (
+  gestures: List<Gesture>,
+) {
+  var wood = world_with([:oak, :pine, :willow]), kept: Setup? = none
+  for gesture in gestures {
+    before = copy wood.setup
+    perform(edit wood, gesture)
+    if gesture == :undo {
+      wanted = kept else before
+      expect wood.setup == wanted and wood.debate.election.hollows.keys() == wanted.hollows.keys()
+    }
+
+    if gesture is :undo | :call_swarm { kept = none } else if wood.setup != before { kept = before }
+
+    expect wood.undoable()?.setup == kept
+  }
 }

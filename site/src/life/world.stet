@@ -293,8 +293,19 @@ pub fn World.allow_butting(edit self, allows: Bool) {
 
 // ## Undo
 
+// All that's done to a trunk or a slider, until the pointer lets go of it, is one change.
+pub fn World.grab(edit self, pointer: Int, setting: Setting) {
+  @release(pointer)
+  @history.grab(pointer, setting)
+}
+
+pub fn World.release(edit self, pointer: Int) {
+  if @history.release(pointer, @setup) is some(start) { @restore_wood(start) }
+}
+
 // What an Undo would go back to. Not even that can touch the chosen home.
 pub fn World.undoable(self) -> read Checkpoint? {
+  if not @history.grips.is_empty() { return none }
   last = try @history.last
   if last.setting is :hollow(site) and not @can_carve(site) { none } else { last }
 }
@@ -321,7 +332,7 @@ pub fn World.undo(edit self) {
 
 // A wood that's back as it was is as wild as it was, and lists its hollows in the same order.
 fn World.restore_wood(edit self, before: Checkpoint) {
-  if @setup.hollows != before.setup.hollows { return }
+  if before.setting is not :hollow(_) or @setup.hollows != before.setup.hollows { return }
   (@setup.hollows, @is_wild) = (before.setup.hollows, before.is_wild)
   @debate.election.reorder(@setup.hollows)
 }
