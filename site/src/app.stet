@@ -18,10 +18,11 @@ import ./rules/hollow { Site }
 // A trial's elections run five times as fast in Wasm, with the same answers.
 const config = Config { wasm: ["site/src/life/unseen"] }
 
-type Shortcut = pause | new_swarm | next_scout | previous_scout | let_go
+type Shortcut = pause | undo | new_swarm | next_scout | previous_scout | let_go
 
 const commands = [
   Command { id: Shortcut.pause, label: "Pause or play", keys: "p" },
+  Command { id: Shortcut.undo, label: "Undo", keys: "u" },
   Command { id: Shortcut.new_swarm, label: "New swarm", keys: "n" },
   Command { id: Shortcut.next_scout, label: "Follow the next scout", keys: "f" },
   Command { id: Shortcut.previous_scout, label: "Follow the previous scout", keys: "shift+f" },
@@ -67,6 +68,7 @@ fn press_key(event: KeyEvent) {
   shortcut = @keyboard.press(event, commands) else return
   match shortcut {
     :pause => session.toggle_pause()
+    :undo => session.undo()
     :new_swarm => session.call_swarm()
     :next_scout => hand.follow_another(1)
     :previous_scout => hand.follow_another(-1)
@@ -75,7 +77,7 @@ fn press_key(event: KeyEvent) {
 }
 
 view Page() {
-  <main class="dark" on.keydown={press_key(event)}>
+  <main class="dark" on.mount={hand.listen_for_releases()} on.keydown={press_key(event)}>
     <div class="scene">
       <canvas
         role="img"

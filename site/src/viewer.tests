@@ -142,3 +142,10 @@ pub fn listed_swarms(tab: BrowserTab, trial: Int) -> List<Listed> {
     }
   })
 }
+
+// Opens the Trials panel, and watches the first swarm of the first trial.
+pub fn watch_first_swarm(tab: BrowserTab) {
+  tab.click("Trials")
+  tab.type("Swarm of trial 1", listed_swarms(tab, 1)[0].text)
+  tab.click(css(".trial:first-child button"))
+}

@@ -1,6 +1,8 @@
-// What the viewer's pointer is doing on the picture.
+// What the viewer's pointer is doing on the picture and the sliders.
+import browser
 import shading { Vec2, vec2 }
 import ../life/chisel { Chisel }
+import ../life/setup { Setting }
 import ../life/stage
 import ../picture/lens { Lens }
 import ../picture/scene { Attention }
@@ -64,6 +66,7 @@ pub fn press(event: PointerEvent) {
   if chisel.site_at(at) is some(site) and session.current.can_carve(site) {
     @tool = Chisel(site, session.current.setup.hollows.get(site), at)
     @carving_pointer = event.id
+    grab(event, :hollow(site))
   } else {
     @followed = scout_shown_at(at)
   }
@@ -90,6 +93,16 @@ pub fn release(event: PointerEvent) {
 
 pub fn leave(event: PointerEvent) {
   if not is_bystander(event) { (@tool, @pointing_at) = (none, none) }
+}
+
+pub fn grab(event: PointerEvent, setting: Setting) {
+  if event.button == 0 { session.grab(event.id, setting) }
+}
+
+// The window hears a pointer let go wherever it is by then, even if its slider has closed.
+pub fn listen_for_releases() {
+  window.on_pointerup(event => session.release(event.pointer_id))
+  window.on_pointercancel(event => session.release(event.pointer_id))
 }
 
 fn cut() {

@@ -1,6 +1,6 @@
 // The page's state: the world, and how time passes in it.
 import ../life/opening
-import ../life/setup { Lesson }
+import ../life/setup { Lesson, Setting }
 import ../life/unseen { Swarm }
 import ../life/world { World }
 import ../rules/day
@@ -46,3 +46,9 @@ pub fn allow_butting(allows: Bool) { @current.allow_butting(allows) }
 pub fn carve(site: Site, shape: Hollow) { @current.carve(site, shape) }
 
 pub fn fill_in(site: Site) { @current.fill_in(site) }
+
+pub fn grab(pointer: Int, setting: Setting) { @current.grab(pointer, setting) }
+
+pub fn release(pointer: Int) { @current.release(pointer) }
+
+pub fn undo() { @current.undo() }

@@ -3,8 +3,10 @@ import icons { Icon }
 import widgets/dialog { Dialog }
 import widgets/menus
 import widgets/toasts
-import ../life/setup { Lesson }
+import ../life/setup { Lesson, Setup }
+import ../life/undo { Checkpoint }
 import ./guide { Guide }
+import ./hand
 import ./results { Results }
 import ./session
 import ./trials { Trials }
@@ -47,6 +49,7 @@ pub view Toolbar() {
         min="2"
         max="40"
         value={@setup.quorum}
+        on.pointerdown={hand.grab(event, :quorum)}
         on.input={session.set_quorum(value)}
       />
     </label>
@@ -60,6 +63,7 @@ pub view Toolbar() {
       />
       "Head-butts"
     </label>
+    <UndoButton/>
     <div class="row end">
       <DialogButton title="Guide" icon={icons.book_open} open={edit @open_dialog}>
         <Guide/>
@@ -81,6 +85,24 @@ pub view Toolbar() {
       </button>
     </div>
   </footer>
+}
+
+view UndoButton() {
+  live tip = session.current.undoable().map(before => describe_undo(before, session.current.setup))
+
+  <button disabled={@tip is none} data-tip={@tip} data-tip-keys="U" on.click={session.undo()}>
+    <Icon name={icons.undo_2}/>"Undo"
+  </button>
+}
+
+fn describe_undo(before: Checkpoint, now: Setup) -> Text {
+  match before.setting {
+    :hollow(site) if not now.hollows.has(site) => "Undo filling in the {site.name}"
+    :hollow(site) if not before.setup.hollows.has(site) => "Undo carving the {site.name}"
+    :hollow(site) => "Undo reshaping the {site.name}"
+    :quorum => "Undo changing the quorum from {before.setup.quorum} to {now.quorum}"
+    :butting => "Undo turning head-butts {if now.allows_butting { "on" } else { "off" }}"
+  }
 }
 
 view Experiments() {

@@ -4,6 +4,7 @@ import widgets/floating
 import widgets/menus
 import ../life/chisel
 import ../rules/hollow { Hollow, Site, ideal_liters, least_liters, most_liters }
+import ./hand
 import ./session
 
 pub view Workbench(site: Site) {
@@ -35,6 +36,7 @@ view Sliders(site: Site, shape: Hollow) {
         min={least_liters}
         max={most_liters}
         value={shape.liters}
+        on.pointerdown={hand.grab(event, :hollow(site))}
         on.input={session.carve(site, Hollow { ..shape, liters: value })}
       />
     </label>
@@ -45,6 +47,7 @@ view Sliders(site: Site, shape: Hollow) {
         min="0"
         max="100"
         value={shape.exposure}
+        on.pointerdown={hand.grab(event, :hollow(site))}
         on.input={session.carve(site, Hollow { ..shape, exposure: value })}
       />
     </label>

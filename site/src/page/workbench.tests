@@ -1,0 +1,251 @@
+// Undo, as the viewer sees it.
+import test_tabs { BrowserTab, becomes_true, css, open_blank_tab, open_tab, wait }
+import ../viewer { choose_experiment, open_world, point_at, run_trial, trial_texts }
+
+with test_tabs
+
+fn undo_tip(tab: BrowserTab) -> Text? { tab.attribute("Undo", "data-tip") }
+
+fn shapes(tab: BrowserTab) -> List<Text> { tab.texts(css(".site > button")) }
+
+fn pause_on(tab: BrowserTab, title: Str) {
+  choose_experiment(tab, title)
+  tab.click("Pause")
+  tab.click("Dismiss")
+}
+
+fn fill_in(tab: BrowserTab, tree: Str) {
+  tab.click(css(".{tree} .reshape"))
+  tab.click("Fill it in")
+}
+
+// Where a slider's thumb is at this share of its range. The thumb is 16 pixels wide.
+fn along(tab: BrowserTab, slider: Str, share: F64) -> (F64, F64) {
+  box = tab.bounding_box(slider)
+  (8 + (box.width - 16) * share, box.height / 2)
+}
+
+// Takes the quorum's thumb through these values, and keeps hold of it.
+fn drag_quorum(tab: BrowserTab, quorums: [Int]) {
+  for k, quorum in quorums {
+    (x, y) = along(tab, "Quorum", F64(quorum - 2) / 38)
+    tab.point_at("Quorum", x, y)
+    if k == 0 { tab.pointer_down() }
+    expect tab.value("Quorum") == "{quorum}" and tab.is_disabled("Undo")
+  }
+}
+
+test "Undo brings back a hollow that was filled in during the arrival, and nobody stepped in" {
+  set_time_limit(5m)
+  tab = open_world()
+  expect tab.is_disabled("Undo")
+  pause_on(tab, "Goldilocks")
+  fill_in(tab, "cherry")
+  tab.hover("Undo")
+  wait(1s)
+  expect tab.texts(css(".floating-panel")) == ["Undo filling in the cherry U"]
+  tab.click("Undo")
+  for _ in 0..2 {
+    expect tab.texts(css(".cherry :is(.worth, .reshape)")) == ["Worth 92", "40 L, 10% open"]
+    expect tab.is_disabled("Undo")
+    tab.press("u")
+  }
+
+  tab.press("p")  // The keys still work, though the button that had the focus is disabled.
+  tab.click("8×")
+  expect becomes_true(25s, () => tab.count(css(".chosen")) == 1)
+  tab.click("Results")
+  expect tab.texts(css(".results td:last-child")) == ["No"]
+}
+
+test "one U takes back a whole press on a trunk, but not while it's held" {
+  set_time_limit(5m)
+  tab = open_world()
+  pause_on(tab, "The far prize")
+  point_at(tab, 146, 60)
+  tab.pointer_down()
+  for (x, y) in [(144.0, 55.0), (140.0, 63.0), (141.0, 50.0)] { point_at(tab, x, y) }
+  tab.pointer_up()
+  expect shapes(tab)[4] == "70 L, 35% open" and undo_tip(tab) == "Undo reshaping the willow"
+  tab.press("u")
+  expect shapes(tab)[4] == "40 L, 5% open"
+
+  point_at(tab, 125, 60)
+  tab.pointer_down()
+  wait(1s)
+  point_at(tab, 120, 55)
+  tab.press("u")
+  expect shapes(tab)[3] == "44 L, 45% open" and tab.is_disabled("Undo")
+  tab.pointer_up()
+  expect undo_tip(tab) == "Undo carving the cherry"
+  tab.press("u")
+  expect shapes(tab)
+    == ["40 L, 60% open", "22 L, 10% open", "85 L, 10% open", "Carve", "40 L, 5% open"]
+}
+
+test "Undo takes back a whole drag of the quorum or one key's step, and no honey" {
+  set_time_limit(5m)
+  tab = open_world()
+  choose_experiment(tab, "The far prize")
+  wait(17s)
+  tab.click("Pause")
+  expect tab.texts(css(".honey")) == ["1,700 g of honey left"]
+  tab.click("Head-butts")
+  expect undo_tip(tab) == "Undo turning head-butts off"
+  drag_quorum(tab, [20, 25, 35])
+  tab.press("u")
+  tab.pointer_up()
+  expect undo_tip(tab) == "Undo changing the quorum from 20 to 35"
+  tab.click("Undo")
+  expect tab.texts(css(".quorum")) == ["Quorum 20"] and tab.value("Quorum") == "20"
+  expect tab.texts(css(".inside")).map(text => text.cut(' ').1 == "of 20 inside") == [true; 4]
+  expect not tab.is_checked("Head-butts") and tab.is_disabled("Undo")
+  expect tab.texts(css(".honey")) == ["1,700 g of honey left"]
+
+  for _ in 0..3 { tab.press_in("Quorum", "right") }
+  expect tab.value("Quorum") == "23"
+  tab.press("u")
+  expect tab.value("Quorum") == "22" and tab.is_disabled("Undo")
+}
+
+test "actions that end as they began leave the change before them to be undone" {
+  set_time_limit(5m)
+  tab = open_tab("/")
+  tab.resize(800, 500)
+  pause_on(tab, "Goldilocks")
+  fill_in(tab, "birch")
+  point_at(tab, 105, 53)
+  tab.pointer_down()
+  tab.pointer_up()
+  tab.click("8×")
+  drag_quorum(tab, [20, 30, 20])
+  tab.pointer_up()
+  tab.click("Undo")
+  expect shapes(tab)[1] == "12 L, 10% open"
+}
+
+test "a change that's undone after the close leaves the wood untouched" {
+  set_time_limit(5m)
+  tab = open_world()
+  opening = shapes(tab)
+  tab.click("8×")
+  expect becomes_true(10s, () => tab.count(css(".pine.chosen")) == 1)
+  fill_in(tab, "oak")
+  expect tab.texts(css(".oak .waiting")) == ["To be filled in for the next swarm."]
+  tab.click("Undo")
+  expect tab.count(css(".waiting")) == 0 and shapes(tab)[0] == "75 L, 10% open"
+
+  expect becomes_true(6s, () => tab.count(css(".chosen")) == 0)
+  expect shapes(tab) != opening and tab.count(css(".reshape")) >= 3
+  tab.click("Results")
+  expect tab.texts(css(".results td"))[5..] == ["91", "No"]
+}
+
+test "a trial keeps what it began with, and each new swarm has nothing to undo" {
+  set_time_limit(5m)
+  tab = open_world(width: 1024, height: 600)
+  pause_on(tab, "The far prize")
+  fill_in(tab, "willow")
+  tab.click("Trials")
+  tab.click("Run 100 swarms")
+  tab.click("Close")
+  tab.click("Undo")
+  wait(1100ms)
+  tab.click("Trials")
+  expect trial_texts(tab, 1, "dd")[0] == "100"
+  expect trial_texts(tab, 1, ".name") == ["Oak", "Birch", "Pine", "Starved"]
+  run_trial(tab, swarms: 1)
+  expect trial_texts(tab, 2, ".outcome")[3].starts_with("Willow 40 L, 5% open, worth 96")
+  tab.click("Close")
+
+  fill_in(tab, "oak")
+  tab.click("New swarm")
+  tab.press("u")
+  expect tab.is_disabled("Undo") and shapes(tab)[0] == "Carve"
+
+  tab.click("Play")
+  tab.click("8×")
+  for way in ["dawn", "experiment", "watch"] {
+    tab.click("Head-butts")
+    expect tab.is_enabled("Undo")
+    if way == "dawn" {
+      expect becomes_true(25s, () => tab.count(css(".chosen")) == 1)
+      expect tab.is_enabled("Undo") and becomes_true(6s, () => tab.count(css(".chosen")) == 0)
+    } else if way == "experiment" {
+      choose_experiment(tab, "Deadlock")
+    } else {
+      viewer.watch_first_swarm(tab)
+    }
+
+    expect tab.is_disabled("Undo")
+  }
+}
+
+test "Carve, and each key's step of a hollow's slider, is a change that U takes back" {
+  tab = open_tab("/")
+  tab.click("Carve the birch")
+  tab.press("u")
+  expect shapes(tab)[1] == "Carve"
+  tab.click("75 L, 10% open")
+  for _ in 0..2 { tab.press_in("Size", "right") }
+  tab.press("u")
+  expect shapes(tab)[0] == "76 L, 10% open" and tab.value("Size") == "76"
+}
+
+test "a drag of a hollow's slider is one change, even if its panel closes before it's let go" {
+  set_time_limit(5m)
+  (slider, is_closed) = each(("Size", true), ("Exposure", false))
+  tab = open_tab("/")
+  tab.resize(1366, 768)
+  tab.click("75 L, 10% open")
+  for share in [0.5, 0.3, 1.0] {
+    (x, y) = along(tab, slider, share)
+    tab.point_at(slider, x, y)
+    if share == 0.5 { tab.pointer_down() }
+  }
+
+  if is_closed { tab.press("escape") }
+  point_at(tab, 80, 20)
+  expect shapes(tab)[0] != "75 L, 10% open" and tab.is_disabled("Undo")
+  tab.pointer_up()
+  tab.click("Undo")
+  expect shapes(tab)[0] == "75 L, 10% open"
+}
+
+test "two fingers make a change each, and a touch that's interrupted has let go" {
+  set_time_limit(5m)
+  tab = open_tab("/")
+  tab.resize(800, 500)
+  for share in [18.0 / 38, 0.7, 1.0] {
+    (x, y) = along(tab, "Quorum", share)
+    if share < 0.5 { tab.finger_down("Quorum", x, y) } else { tab.finger_move("Quorum", x, y) }
+  }
+
+  viewer.touch(tab, 2, 105, 60)
+  viewer.slide(tab, 2, 110, 55)
+  tab.finger_up()
+  expect tab.value("Quorum") == "40" and shapes(tab)[2] == "55 L, 20% open"
+  expect tab.is_disabled("Undo")
+  tab.cancel_touch()
+  tab.click("Undo")
+  expect tab.value("Quorum") == "40" and shapes(tab)[2] == "40 L, 50% open"
+}
+
+test "a finger's drag of a slider is one change, and so is a tap on it" {
+  set_time_limit(5m)
+  tab = open_blank_tab()
+  tab.add_touch_screen()
+  tab.resize(820, 1180)
+  tab.visit("/")
+  for share in [18.0 / 38, 0.7, 1.0] {
+    (x, y) = along(tab, "Quorum", share)
+    if share < 0.5 { tab.finger_down("Quorum", x, y) } else { tab.finger_move("Quorum", x, y) }
+  }
+
+  expect tab.is_disabled("Undo")
+  tab.finger_up()
+  expect undo_tip(tab) == "Undo changing the quorum from 20 to 40"
+
+  tab.tap("Quorum")
+  expect undo_tip(tab) == "Undo changing the quorum from 40 to 21"
+}
