@@ -30,6 +30,10 @@ pub view Guide() {
     <dd>
       "Hold a trunk to hollow it out. Drag left or right to open or narrow its door, and up or down to change its size."
     </dd>
+    <dt>"Undo"</dt>
+    <dd>
+      "Takes back your last change to the hollows or rules, such as a whole drag. There's one step and no redo, and each new swarm starts with nothing to undo. It doesn't wind time back: scouts have to find a hollow that was filled in all over again, a closed election and its chosen hollow stay as they are, and a change during the debate still counts as stepping in."
+    </dd>
     <dt>"Look closer"</dt>
     <dd>
       "Point at the cluster for a lens. Click a scout to follow her, and the grass to let her go."
@@ -52,7 +56,7 @@ pub view Guide() {
     </dd>
     <dt>"Keys"</dt>
     <dd>
-      "F follows the next scout, Shift+F the one before, and L lets her go. P pauses, and N calls a new swarm."
+      "F follows the next scout, Shift+F the one before, and L lets her go. P pauses, U undoes, and N calls a new swarm."
     </dd>
   </dl>
 }
