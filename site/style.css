@@ -158,5 +158,5 @@ dialog:has(.trials) { width: 84rem; margin-top: 1rem; }
   .placard.swarm { grid-template: none; }
   .placard.swarm header { flex-direction: row; justify-content: space-between; }
   .chart { grid-area: auto; max-height: 13rem; }
-  main:has(.trials) .toasts { --toasts-inset: auto 1rem 1rem auto; } /* Keep them off its buttons. */
+  .toasts { --toasts-inset: auto 1rem 1rem auto; } /* Keep them off the stage, and off a trial's buttons. */
 }

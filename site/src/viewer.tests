@@ -109,6 +109,12 @@ pub fn fits_across(tab: BrowserTab, width: Int, target: Str) -> Bool {
     and not tab.overflows_horizontally(css("dialog"))
 }
 
+// Whether all of these are within the window's height, as it's scrolled now.
+pub fn is_in_view(tab: BrowserTab, height: Int, target: Str) -> Bool {
+  boxes = tab.bounding_boxes(target)
+  not boxes.is_empty() and boxes.all(box => box.y >= 0 and box.y + box.height <= F64(height))
+}
+
 pub fn choose_experiment(tab: BrowserTab, title: Str) {
   tab.click("Experiments")
   tab.click(title)

@@ -33,11 +33,23 @@ pub fn toggle_pause() { @is_paused = not @is_paused }
 
 pub fn set_speed(times: Int) { @speed = times }
 
-pub fn call_swarm() { @current.call_swarm() }
+pub fn call_swarm() {
+  @current.call_swarm()
+  show_stage()
+}
 
-pub fn begin(lesson: Lesson) { @current.start_over(lesson.setup()) }
+pub fn begin(lesson: Lesson) {
+  @current.start_over(lesson.setup())
+  show_stage()
+}
 
-pub fn watch(trial: Int, number: Int, swarm: Swarm) { @current.watch(trial, number, swarm) }
+pub fn watch(trial: Int, number: Int, swarm: Swarm) {
+  @current.watch(trial, number, swarm)
+  show_stage()
+}
+
+// On a phone, the stage and its labels are at the top of the page, and the toolbar is far below.
+fn show_stage() { Window.scroll("html", 0, 0) }
 
 pub fn set_quorum(quorum: Quorum) { @current.set_quorum(quorum) }
 

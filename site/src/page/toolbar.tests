@@ -1,4 +1,4 @@
-import test_tabs { BrowserTab, becomes_true, css, open_tab, wait }
+import test_tabs { BrowserTab, becomes_true, css, open_blank_tab, open_tab, wait }
 import ../viewer { colors_around, is_brown, look, open_world }
 
 with test_tabs
@@ -172,4 +172,52 @@ test "the guide opens at its top on a screen that's too short for it" {
   tab.resize(1366, 600)
   tab.click("Guide")
   expect tab.bounding_box(css("dialog h2")).y > 0
+}
+
+fn scroll_to_toolbar(tab: BrowserTab, height: Int) {
+  expect swipes_to_toolbar(tab, height) and not viewer.is_in_view(tab, height, css("canvas"))
+}
+
+test "on a phone, each swarm that the viewer calls brings the stage into view" {
+  set_time_limit(5m)
+  (width, height) = each((390, 844), (844, 390))
+  tab = open_blank_tab()
+  tab.add_touch_screen()
+  tab.resize(width, height)
+  tab.visit("/")
+  scroll_to_toolbar(tab, height)
+  tab.click("Trials")
+  viewer.run_trial(tab, swarms: 1)
+  tab.click("Close")
+  viewer.watch_first_swarm(tab)
+  wait(1s)
+  expect viewer.is_in_view(tab, height, css("canvas"))
+  expect viewer.is_in_view(tab, height, css(".replay"))
+
+  scroll_to_toolbar(tab, height)
+  viewer.choose_experiment(tab, "Deadlock")
+  wait(1s)
+  expect viewer.is_in_view(tab, height, css("canvas"))
+  expect not tab.bounding_box(css(".toast")).overlaps(tab.bounding_box(css("canvas")))
+
+  wait(9s)
+  scroll_to_toolbar(tab, height)
+  tab.click("New swarm")
+  expect viewer.is_in_view(tab, height, css("canvas"))
+
+  scroll_to_toolbar(tab, height)
+  tab.press("n")
+  expect viewer.is_in_view(tab, height, css("canvas"))
+}
+
+test "the whole toolbar fits across the window, and on a laptop it's one row" {
+  set_time_limit(5m)
+  tab = open_tab("/")
+  for width in [360, 820, 1366] {
+    tab.resize(width, 768)
+    controls = tab.bounding_boxes(css(".toolbar :is(button, label)"))
+    expect controls.size == 12 and not tab.overflows_horizontally(css("html"))
+    expect controls.all(box => box.x >= 0 and box.x + box.width <= F64(width))
+    expect width < 1366 or controls.all(box => box.y < controls[0].y + controls[0].height / 2)
+  }
 }
