@@ -142,6 +142,22 @@ dialog:has(.trials) { width: 84rem; margin-top: 1rem; }
   .results td { padding-block: 0; line-height: 1.2; white-space: normal; }
 }
 
+/* An upright tablet has meadow to spare. The placards stay under their trees, and grow down into it. */
+@container (aspect-ratio < 1) {
+  .placard {
+    --room: calc(50cqh - 27 * var(--unit)); /* From the placards' top to just above the toolbar. */
+    height: 23em;
+    font-size: min(3.1 * var(--unit), var(--room) / 23);
+  }
+
+  .placard.site { display: flex; flex-direction: column; gap: 0.6em; padding: 0.5em 0.4em; }
+  .placard.site header { flex-direction: column; gap: 0.2em; }
+  .placard.swarm { grid-template: auto 1fr auto auto / 100%; gap: 0.6em; padding: 0.5em 0.7em; }
+  .chart { grid-area: auto; align-self: center; width: 106%; max-width: none; }
+  .inside { min-height: 4.4em; }
+  .placard > button { flex: none; flex-direction: column; height: 4.2em; margin-top: auto; gap: 0.2em; line-height: 1.1; white-space: normal; text-wrap: balance; }
+}
+
 /* On a small screen the labels would be too small to read, so they go below the picture. */
 @media (max-width: 760px), (max-height: 440px) {
   main { display: block; height: auto; }

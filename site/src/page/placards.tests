@@ -24,7 +24,7 @@ test "the placards count the scouts as they are" with test_tabs {
 test "each placard stands under its tree, whatever the window's shape" with test_tabs {
   set_time_limit(5m)
   tab = open_world()
-  for (width, height) in [(900, 800), (1500, 600)] {
+  for (width, height) in [(900, 800), (1500, 600), (820, 1180)] {
     tab.resize(width, height)
     for (placard, x) in [(css(".placard.oak"), 63.0), (css(".placard.willow"), 146.5)] {
       box = tab.bounding_box(placard)
@@ -42,7 +42,7 @@ test "no label comes within a scout's reach of the clear part of the stage" with
   viewer.point_at(tab, 26, 40)
   tab.pointer_down()
   (top, bottom) = (F64(stage.clear_top_left.y) - 1.7, F64(stage.clear_bottom_right.y) + 1.7)
-  for (width, height) in [(800, 500), (900, 800), (1500, 600)] {
+  for (width, height) in [(800, 500), (900, 800), (1500, 600), (820, 1180)] {
     tab.resize(width, height)
     expect tab.is_visible(css(".diary"))
     for number in 1..=tab.count(css(".stage > *")) {
@@ -227,5 +227,43 @@ test "the tallest placards fit between the scouts and the foot of the stage" wit
       expect box.y > viewer.on_canvas(tab, 0, F64(stage.clear_bottom_right.y) + 1.7).1
       expect box.y + box.height <= viewer.on_canvas(tab, 0, F64(stage.size.y)).1
     }
+  }
+}
+
+// The height of one line of each kind of print. A button's is that of its icon.
+fn print_sizes(tab: BrowserTab) -> List<F64> {
+  [
+    ".oak h2", ".oak strong", ".oak .worth", ".oak button svg", ".swarm h2", ".honey",
+    ".support text",
+  ].map(part => tab.bounding_boxes(css(part))[0].height)
+}
+
+test "an upright tablet's placards have a laptop's print, and fill the meadow" with test_tabs {
+  set_time_limit(5m)
+  tab = test_tabs.open_tab("/")
+  tab.resize(1366, 768)
+  on_laptop = print_sizes(tab)
+  tab.resize(820, 1180)
+  for k, size in print_sizes(tab) { expect size >= on_laptop[k] }
+  swarm = tab.bounding_box(css(".placard.swarm"))
+  expect tab.bounding_box(css(".toolbar")).y - swarm.y - swarm.height < 1180.0 / 10
+
+  // The willow's placard now has every part that one can have.
+  tab.type("Quorum", "2")
+  tab.click("28 L, 5% open")
+  for slider in ["Size", "Exposure"] { tab.type(slider, "100") }
+  tab.press("escape")
+  for (width, height) in [(820, 1180), (768, 900), (1024, 1366)] {
+    tab.resize(width, height)
+    boxes = tab.bounding_boxes(css(".placard, .toolbar"))
+    expect boxes.size == 7 and boxes.all(box => boxes.count(other => box.overlaps(other)) == 1)
+    expect viewer.is_in_view(tab, height, css("canvas, .placard, .toolbar"))
+    expect boxes.all(box => box.x >= 0 and box.x + box.width <= F64(width))
+
+    willow = tab.bounding_box(css(".placard.willow"))
+    parts = tab.bounding_boxes(css(".placard.willow > *"))
+    expect parts.all(part => part.height > 0 and part.y + part.height < willow.y + willow.height)
+    expect parts.all(part => parts.count(other => part.overlaps(other)) == 1)
+    expect not tab.overflows_horizontally(css(".placard.willow"))
   }
 }
