@@ -36,7 +36,7 @@ pub view Guide() {
     </dd>
     <dt>"Look closer"</dt>
     <dd>
-      "Point at the cluster for a lens. Click a scout to follow her, and the grass to let her go."
+      "Point at the cluster for a lens. Click a scout to follow her, and the grass to let her go. A white ring marks her."
     </dd>
     <dt>"Trials"</dt>
     <dd>

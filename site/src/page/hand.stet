@@ -17,7 +17,7 @@ var carving_pointer = 0
 pub var followed: ScoutId? = none
 
 pub live hovered = chisel.site_at(@pointing_at else Vec2.zero())
-pub live attention = Attention { carving: @tool?.site, lens: place_lens() }
+pub live attention = Attention { carving: @tool?.site, lens: place_lens(), followed: @followed }
 
 // The lens stays with the scout who's being followed, or else with a pointer over the cluster.
 fn place_lens() -> Lens? {

@@ -1,6 +1,10 @@
+import shading
 import test_tabs { BrowserTab, becomes_true, css, open_tab, wait }
+import ../life/body { Body }
+import ../life/debate { Debate }
 import ../life/opening
 import ../picture/factions
+import ../rules/hollow { Site }
 import ../viewer {
   brightness, color_at, colors_around, is_brown, look, open_world, point_at, resembles, twin_after,
 }
@@ -186,4 +190,85 @@ test "sliders that were left open can't touch the hollow once it's chosen, and n
   backing = viewer.twin_at_close().debate.election.scouts.count(scout => scout.backs == :pine)
   expect tab.texts(css(".site.pine"))
     == ["Pine {backing} for Won with 20 inside Worth 60 40 L, 50% open"]
+}
+
+// Where the lens that follows one scout shows another, or her.
+fn through_lens(held: Body, body: Body) -> Vec2 { held.trail[1] + (body.at - held.trail[1]) * 2.5 }
+
+// How many of eight places around this one are white, at the distance of an undecided scout's ring.
+fn white_around(tab: BrowserTab, at: Vec2) -> Int {
+  List
+    .filled_by(8, k => viewer.color_of(tab, at + shading.direction(F32(k) * 0.785) * 3.9))
+    .count(color => brightness(color) > 235)
+}
+
+test "only the scout who's followed has a ring, which stays with her until she's let go" {
+  set_time_limit(5m)
+  tab = open_world(width: 1366, height: 768)
+  wait(9250ms)
+  for _ in 0..3 { tab.press("f") }
+  look(tab)
+  debate = twin_after(9500ms).debate
+  her = debate.bodies[2]
+  expect tab.texts(css(".diary")) == ["Scout 3 is undecided. She has inspected nothing yet."]
+  expect white_around(tab, through_lens(her, her)) == 8
+  expect brightness(viewer.color_of(tab, through_lens(her, her) + her.facing)) > 220  // Her dab.
+
+  others = List.filled_by(100, id => id).filter(id => {
+    id != 2
+      and debate.election.scouts[id].backs is none
+      and (debate.bodies[id].at - her.at).length() < 3
+  })
+
+  expect others.size >= 2
+  for id in others {
+    expect white_around(tab, through_lens(her, debate.bodies[id])) <= 3
+  }
+
+  wait(15250ms)
+  look(tab)
+  later = twin_after(25s).debate.bodies[2]
+  expect (later.at - her.at).length() > 5 and white_around(tab, through_lens(later, later)) == 8
+
+  tab.click("Pause")
+  tab.press("l")
+  look(tab)
+  expect white_around(tab, through_lens(later, later)) <= 2
+}
+
+test "a followed scout shows her color, even under a rival" {
+  set_time_limit(5m)
+  tab = open_world()
+  var wood = twin_after(0s), frames = 0
+  while covered_backer(wood.debate) is none {
+    for _ in 0..15 { wood.step() }
+    frames += 1
+  }
+
+  wait(250ms * frames)
+  tab.click("Pause")
+  (id, site) = covered_backer(wood.debate) else panic("nobody is covered")
+  for _ in 0..=id { tab.press("f") }
+  look(tab)
+  her = wood.debate.bodies[id]
+  expect resembles(
+    viewer.color_of(tab, through_lens(her, her) + her.facing * 1.3),
+    factions.color(site),
+  )
+}
+
+// A backer on the cluster whose thorax is under a scout of another color. Later scouts are on top.
+fn covered_backer(debate: Debate) -> (Int, Site)? {
+  for id, body in debate.bodies {
+    site = debate.election.scouts[id].backs else continue
+    thorax = body.at + body.facing * 0.52
+    for other in id + 1..100 {
+      is_rival = debate.election.scouts[other].backs != site
+      if body.at.x < 40 and is_rival and (debate.bodies[other].at - thorax).length() < 0.25 {
+        return (id, site)
+      }
+    }
+  }
+
+  none
 }

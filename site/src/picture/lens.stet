@@ -1,5 +1,6 @@
 // A magnifying glass. What's under it is drawn a second time, so it stays sharp.
-import shading { Camera2d, Quad, Rgb, Rgba, Vec2, black, smoothstep, srgb, vec2 }
+import shading { Camera2d, Quad, Rgb, Rgba, Vec2, black, smoothstep, srgb, vec2, white }
+import ./bee { Bee }
 import ./light { Light }
 
 const power: F32 = 2.5
@@ -26,4 +27,20 @@ pub fn Lens.color_at(self, at: Vec2, magnified: Rgb, light: Light) -> Rgba {
   glass = brass.mix(magnified, light.cover(outside + rim_width))
   black.with_alpha(0.5 * smoothstep(shadow_width, 0, outside))
     .mix(glass.opaque(), light.cover(outside))
+}
+
+// It marks the scout who's being followed. It's drawn over the lens, whose rim can't then cut it.
+pub data Ring { at: Vec2, radius: F32 }
+
+// It goes around her as the lens shows her, clear of her head and her tail.
+pub fn Lens.ring_around(self, bee: Bee) -> Ring {
+  Ring { at: @at + (bee.pose.at - @at) * power, radius: bee.size * bee.pose.scale * power * 1.1 + 0.6 }
+}
+
+pub fn Ring.quad(self) -> Quad { Quad.square(@at, @radius + 1) }
+
+// White with dark edges, which is no tree's color and shows against any.
+pub fn Ring.color_at(self, at: Vec2, light: Light) -> Rgba {
+  off_line = ((at - @at).length() - @radius).abs()
+  black.mix(white, light.cover(off_line - 0.22)).with_alpha(light.cover(off_line - 0.42))
 }

@@ -6,6 +6,7 @@ import shading { Camera2d, Quad, Vec2, black, vec2 }
 import ../life/journey { Journey }
 import ../life/stage
 import ../life/world { World }
+import ../rules/election { ScoutId }
 import ../rules/hollow { Site }
 import ./bee { Bee }
 import ./carving
@@ -13,7 +14,7 @@ import ./cutaway
 import ./evening
 import ./landscape
 import ./leaf { Leaf }
-import ./lens { Lens }
+import ./lens { Lens, Ring }
 import ./light { Light }
 import ./limb { Limb }
 import ./plants { Plants }
@@ -21,7 +22,7 @@ import ./signs
 import ./swarm
 
 // What the viewer is busy with.
-pub data Attention { carving: Site?, lens: Lens? }
+pub data Attention { carving: Site?, lens: Lens?, followed: ScoutId? }
 
 // What never changes is sent to the GPU once.
 pub type Scene { limbs: gpu.Buffer<Limb>, leaves: gpu.Buffer<Leaf>, seats: gpu.Buffer<Vec2> }
@@ -46,7 +47,8 @@ pub fn Scene.draw(self, canvas: HTMLCanvasElement, world: World, attention: Atte
   var frame = Frame.new(canvas)
   camera = camera_for(vec2(F32(frame.width), F32(frame.height)))
   light = Light(world, camera.size.y / F32(frame.height))
-  close_up = attention.lens.map(lens => @magnify(edit frame, lens, world, light))
+  followed = attention.followed.map(id => swarm.scouts(world, light)[id])
+  close_up = attention.lens.map(lens => @magnify(edit frame, lens, followed, world, light))
   frame.render_to_screen(black, (edit pass) => {
     pass.camera = camera
     @draw_world(edit pass, world, light)
@@ -56,16 +58,21 @@ pub fn Scene.draw(self, canvas: HTMLCanvasElement, world: World, attention: Atte
 
     if attention.lens is some(lens) and close_up is some(picture) {
       draw_lens(edit pass, lens, picture, light)
+      if followed is some(scout) { draw_ring(edit pass, lens.ring_around(scout), light) }
     }
   })
 }
 
-fn Scene.magnify(self, edit frame: Frame, lens: Lens, world: World, light: Light) -> Texture {
+fn Scene.magnify(self, edit frame: Frame, lens: Lens, followed: Bee?, world: World, light: Light) -> Texture {
   // It has twice the pixels that it needs, since it seldom lines up with the screen's.
   side = (4 * lens.radius / light.pixel).to_int_clamped(1, 2048)
   frame.render_to_texture(side, side, black.opaque(), (edit pass) => {
     pass.camera = lens.camera()
-    @draw_world(edit pass, world, Light { ..light, pixel: lens.camera().size.y / F32(side) })
+    near_light = Light { ..light, pixel: lens.camera().size.y / F32(side) }
+    @draw_world(edit pass, world, near_light)
+
+    // In a crowd, her ring would otherwise show the color of whoever is on top of her.
+    if followed is some(scout) { draw_bees(edit pass, gpu.Buffer.of([scout]), near_light) }
   })
 }
 
@@ -173,5 +180,14 @@ fn draw_lens(edit pass: RenderPass, lens: Lens, close_up: Texture, light: Light)
       pixel.sample(close_up, pixel.uv).rgb(),
       light,
     ),
+  )
+}
+
+fn draw_ring(edit pass: RenderPass, ring: Ring, light: Light) {
+  pass.draw_quads(
+    gpu.Buffer.of([ring]),
+    :alpha,
+    mark => mark.quad(),
+    (pixel, mark) => mark.color_at(pixel.position_2d(), light),
   )
 }
