@@ -10,6 +10,10 @@ pub data Setup { hollows: Map<Site, Hollow>, quorum: Quorum = 20, allows_butting
 pub type Setting = hollow(Site) | quorum | butting
 
 pub fn Setup.agrees_on(self, setting: Setting, other: Setup) -> Bool {
+  claim if setting is :hollow(site) { result == (@hollows.get(site) == other.hollows.get(site)) }
+  claim if setting == :quorum { result == (@quorum == other.quorum) }
+  claim if setting == :butting { result == (@allows_butting == other.allows_butting) }
+
   match setting {
     :hollow(site) => @hollows.get(site) == other.hollows.get(site)
     :quorum => @quorum == other.quorum

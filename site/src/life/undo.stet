@@ -11,16 +11,27 @@ pub type History {
   pub readonly grips: Map<Int, Setting> = Map(),
   pub readonly under_way: Map<Setting, Checkpoint> = Map(),
 }
+  claim every setting, start in @under_way {
+    start.setting == setting and @grips.any((_, held) => held == setting)
+  }
 
 pub fn History.new() -> History { History {} }
 
-pub fn History.is_held(self, setting: Setting) -> Bool { @grips.any((_, held) => held == setting) }
+pub spec fn History.is_blank(self) -> Bool { @last is none and @under_way.is_empty() }
 
-pub fn History.grab(edit self, pointer: Int, setting: Setting) { @grips[pointer] = setting }
+fn is_held(grips: Map<Int, Setting>, setting: Setting) -> Bool {
+  grips.any((_, held) => held == setting)
+}
+
+pub fn History.grab(edit self, pointer: Int, setting: Setting) {
+  require not @grips.has(pointer)
+
+  @grips[pointer] = setting
+}
 
 // A setting is about to move. That's a whole change unless it's being held.
 pub fn History.note(edit self, take before: Checkpoint) {
-  if not @is_held(before.setting) {
+  if not is_held(@grips, before.setting) {
     @last = before
   } else if not @under_way.has(before.setting) {
     @under_way[before.setting] = before
@@ -30,7 +41,7 @@ pub fn History.note(edit self, take before: Checkpoint) {
 // If that ends a drag, this gives where it began. It's a change unless it has come back there.
 pub fn History.release(edit self, pointer: Int, now: Setup) -> Checkpoint? {
   setting = try @grips.swap_remove(pointer)
-  if @is_held(setting) { return none }
+  if is_held(@grips, setting) { return none }
   start = try @under_way.swap_remove(setting)
   if not now.agrees_on(setting, start.setup) { @last = start }
   start

@@ -71,6 +71,15 @@ pub type World {
       identical(@chronicle.results, old @chronicle.results)
     }
   }
+  // What's kept for Undo is a real change, whatever a drag that's under way has done since.
+  claim if @history.last is some(last) {
+    if @history.under_way.get(last.setting) is some(start) {
+      not start.setup.agrees_on(last.setting, last.setup)
+    } else {
+      not @setup.agrees_on(last.setting, last.setup)
+    }
+  }
+  claim if @debate.election.outcome == :open and is_repeat(@replay) { @history.is_blank() }
 
 fn is_repeat(replay: Replay?) -> Bool {
   claim result == (replay is some(shown) and not shown.is_what_if)
@@ -95,7 +104,7 @@ pub fn World.call_swarm(edit self) {
   claim identical(@setup, old @setup) and identical(@chronicle.results, old @chronicle.results)
   claim @debate.election.outcome == :open and @debate.election.honey == full_honey
   claim every scout in @debate.election.scouts { scout.inspected.is_empty() }
-  claim @replay is none
+  claim @replay is none and @history.is_blank()
 
   @begin_day(@setup)
 }
@@ -129,6 +138,11 @@ pub fn World.step(edit self) {
   claim if @day.steps > 0 { @chronicle.continues(old @chronicle, @debate.election) }
   claim if @day.steps > 0 { identical(@replay, old @replay) } else { @replay is none }
   claim if not old @is_wild { identical(@setup, old @setup) and not @is_wild }
+  claim if @day.steps > 0 {
+    identical(@history, old @history) and identical(@setup, old @setup) and @is_wild == old @is_wild
+  } else {
+    @history.is_blank()
+  }
 
   @steps += 1
   @day.steps += 1
@@ -201,9 +215,29 @@ spec fn World.offers(self, site: Site, wanted: Hollow?, before: World) -> Bool {
   }
 }
 
+// If a setting has changed, that's what an Undo takes back. But if it's being held, it's only the
+// start of the drag that's kept, until it's let go.
+spec fn World.remembers(self, setting: Setting, before: World) -> Bool {
+  (was, start) =
+    (before.history, Checkpoint { setting, setup: before.setup, is_wild: before.is_wild })
+  if @setup.agrees_on(setting, before.setup) or was.under_way.has(setting) {
+    identical(@history, was)
+  } else if was.grips.any((_, held) => held == setting) {
+    identical(@history.under_way.get(setting), some(start))
+      and identical(@history.last, was.last)
+      and identical(@history.grips, was.grips)
+      and every other, began in was.under_way {
+        identical(@history.under_way.get(other), some(began))
+      }
+  } else {
+    identical(@history.last, some(start))
+      and identical(@history.grips, was.grips)
+      and identical(@history.under_way, was.under_way)
+  }
+}
+
 // This comes before the change itself, which may close the election.
-fn World.step_in(edit self, setting: Setting) {
-  @history.note(Checkpoint { setting, setup: @setup, is_wild: @is_wild })
+fn World.step_in(edit self) {
   if @phase() == :debating { @chronicle.is_steered = true }
   if @debate.election.outcome == :open and edit @replay is some(replay) { replay.is_what_if = true }
 }
@@ -211,6 +245,7 @@ fn World.step_in(edit self, setting: Setting) {
 pub fn World.start_over(edit self, take setup: Setup) {
   claim identical(@setup, setup) and @debate.election.outcome == :open
   claim identical(@chronicle.results, old @chronicle.results) and @replay is none
+  claim @history.is_blank()
 
   @is_wild = false
   @begin_day(setup)
@@ -220,6 +255,7 @@ pub fn World.start_over(edit self, take setup: Setup) {
 pub fn World.watch(edit self, trial: Int, number: Int, swarm: Swarm) {
   claim identical(@replay, some(Replay { trial, number, swarm }))
   claim identical(@setup, swarm.setup) and @day == Day {} and not @is_wild
+  claim @history.is_blank()
 
   @start_over(swarm.setup)
   @debate = swarm.setup.open_debate(swarm.seed)
@@ -243,20 +279,21 @@ pub fn World.waiting_change(self, site: Site) -> Change? {
 }
 
 pub fn World.carve(edit self, site: Site, hollow: Hollow) {
-  claim @offers(site, hollow, old self)
+  claim @offers(site, hollow, old self) and @remembers(:hollow(site), old self)
   claim identical(@setup, Setup { ..old @setup, hollows: @setup.hollows })
   claim @keeps_swarm_of(old self)
     and identical(@debate.election.scouts, old @debate.election.scouts)
 
   if not @can_carve(site) or @setup.hollows.get(site) == hollow { return }
-  @step_in(:hollow(site))
+  @step_in()
+  @history.note(@checkpoint(:hollow(site)))
   @is_wild = false
   @setup.hollows[site] = hollow
   @debate.carve(site, hollow)
 }
 
 pub fn World.fill_in(edit self, site: Site) {
-  claim @offers(site, none, old self)
+  claim @offers(site, none, old self) and @remembers(:hollow(site), old self)
   claim identical(@setup, Setup { ..old @setup, hollows: @setup.hollows })
   claim @keeps_swarm_of(old self)
   claim if old @debate.election.outcome == :open {
@@ -266,18 +303,23 @@ pub fn World.fill_in(edit self, site: Site) {
   }
 
   if not @can_carve(site) or not @setup.hollows.has(site) { return }
-  @step_in(:hollow(site))
+  @step_in()
+  @history.note(@checkpoint(:hollow(site)))
   @is_wild = false
   _ = @setup.hollows.swap_remove(site)
   @debate.election.fill_in(site)
 }
 
 pub fn World.set_quorum(edit self, quorum: Quorum) {
-  claim identical(@setup, Setup { ..old @setup, quorum })
+  claim identical(@setup, Setup { ..old @setup, quorum }) and @remembers(:quorum, old self)
   claim @keeps_swarm_of(old self)
     and identical(@debate.election.scouts, old @debate.election.scouts)
 
-  if quorum != @setup.quorum { @step_in(:quorum) }
+  if quorum != @setup.quorum {
+    @step_in()
+    @history.note(@checkpoint(:quorum))
+  }
+
   @setup.quorum = quorum
   @debate.election.set_quorum(quorum)
   @chronicle.note(@debate, is_repeat: is_repeat(@replay))
@@ -285,26 +327,69 @@ pub fn World.set_quorum(edit self, quorum: Quorum) {
 
 pub fn World.allow_butting(edit self, allows: Bool) {
   claim identical(@setup, Setup { ..old @setup, allows_butting: allows })
+  claim @remembers(:butting, old self)
   claim @keeps_swarm_of(old self) and identical(@debate.election, old @debate.election)
 
-  if allows != @setup.allows_butting { @step_in(:butting) }
+  if allows != @setup.allows_butting {
+    @step_in()
+    @history.note(@checkpoint(:butting))
+  }
+
   (@setup.allows_butting, @debate.allows_butting) = (allows, allows)
 }
 
 // ## Undo
 
+fn World.checkpoint(self, setting: Setting) -> Checkpoint {
+  Checkpoint { setting, setup: @setup, is_wild: @is_wild }
+}
+
 // All that's done to a trunk or a slider, until the pointer lets go of it, is one change.
 pub fn World.grab(edit self, pointer: Int, setting: Setting) {
+  claim @history.grips.get(pointer) == setting and @undoable() is none
+  claim @setup == old @setup and @keeps_swarm_of(old self)
+  claim if not (old @history.grips).has(pointer) {
+    identical(@history.last, old @history.last)
+      and identical(@history.under_way, old @history.under_way)
+      and every other, held in old @history.grips { @history.grips.get(other) == held }
+  }
+
   @release(pointer)
   @history.grab(pointer, setting)
 }
 
 pub fn World.release(edit self, pointer: Int) {
+  claim @setup == old @setup and @keeps_swarm_of(old self)
+
+  // Every other pointer goes on with its drag.
+  claim every other: Int {
+    @history.grips.get(other)
+      == if other == pointer { none } else { (old @history.grips).get(other) }
+  }
+
+  claim every _, held in @history.grips {
+    identical(@history.under_way.get(held), (old @history.under_way).get(held))
+  }
+
+  // The last pointer to leave a setting makes its drag a change, unless it ended where it began.
+  claim if old @history.grips.get(pointer) is some(setting)
+      and not @history.grips.any((_, held) => held == setting)
+      and old @history.under_way.get(setting) is some(start)
+      and not @setup.agrees_on(setting, start.setup) {
+    identical(@history.last, some(start))
+  } else {
+    identical(@history.last, old @history.last)
+  }
+
   if @history.release(pointer, @setup) is some(start) { @restore_wood(start) }
 }
 
 // What an Undo would go back to. Not even that can touch the chosen home.
 pub fn World.undoable(self) -> read Checkpoint? {
+  spec is_home =
+    @history.last?.setting is some(:hollow(site)) and @debate.election.outcome == :chosen(site)
+  claim identical(result, if @history.grips.size > 0 or is_home { none } else { @history.last })
+
   if not @history.grips.is_empty() { return none }
   last = try @history.last
   if last.setting is :hollow(site) and not @can_carve(site) { none } else { last }
@@ -312,7 +397,37 @@ pub fn World.undoable(self) -> read Checkpoint? {
 
 // The election sees this as it would any other change by the viewer.
 pub fn World.undo(edit self) {
+  // One setting goes back to how it was, and no other moves.
+  claim if old @undoable() is some(before) {
+    @setup != old @setup and every setting: Setting {
+      @setup.agrees_on(setting, if setting == before.setting { before.setup } else { old @setup })
+    }
+  } else {
+    identical(self, old self)
+  }
+
+  claim @undoable() is none
+
+  // It gives back no honey, no time and nothing that a scout has forgotten.
+  claim @keeps_swarm_of(old self) and @steps == old @steps and @debate.steps == old @debate.steps
+  claim identical(@debate.election.scouts, old @debate.election.scouts) or any site: Site {
+    (old @setup.hollows).has(site)
+      and not @setup.hollows.has(site)
+      and every id, scout in @debate.election.scouts {
+        scout.keeps_all_but(site, (old @debate.election.scouts)[id])
+      }
+  }
+
+  // A wood that's back as it was is as wild as it was.
+  claim if old @undoable() is some(before)
+      and before.setting is :hollow(_)
+      and @setup.hollows == before.setup.hollows {
+    identical(@setup.hollows, before.setup.hollows) and @is_wild == before.is_wild
+  }
+
   before = copy (@undoable() else return)
+  prove not @history.under_way.has(before.setting)
+  prove not @setup.agrees_on(before.setting, before.setup)
   match before.setting {
     :hollow(site) => {
       if before.setup.hollows.get(site) is some(shape) {
@@ -332,6 +447,13 @@ pub fn World.undo(edit self) {
 
 // A wood that's back as it was is as wild as it was, and lists its hollows in the same order.
 fn World.restore_wood(edit self, before: Checkpoint) {
+  claim identical(self, World { ..old self, setup: @setup, debate: @debate, is_wild: @is_wild })
+  claim identical(@setup, Setup { ..old @setup, hollows: @setup.hollows })
+  claim @setup.hollows == old @setup.hollows
+
+  // The order matters to the scouts, so this could take an untouched replay off its course.
+  proved require @debate.election.outcome != :open or not is_repeat(@replay)
+
   if before.setting is not :hollow(_) or @setup.hollows != before.setup.hollows { return }
   (@setup.hollows, @is_wild) = (before.setup.hollows, before.is_wild)
   @debate.election.reorder(@setup.hollows)

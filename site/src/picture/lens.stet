@@ -34,7 +34,10 @@ pub data Ring { at: Vec2, radius: F32 }
 
 // It goes around her as the lens shows her, clear of her head and her tail.
 pub fn Lens.ring_around(self, bee: Bee) -> Ring {
-  Ring { at: @at + (bee.pose.at - @at) * power, radius: bee.size * bee.pose.scale * power * 1.1 + 0.6 }
+  Ring {
+    at: @at + (bee.pose.at - @at) * power,
+    radius: bee.size * bee.pose.scale * power * 1.1 + 0.6,
+  }
 }
 
 pub fn Ring.quad(self) -> Quad { Quad.square(@at, @radius + 1) }

@@ -63,7 +63,14 @@ pub fn Scene.draw(self, canvas: HTMLCanvasElement, world: World, attention: Atte
   })
 }
 
-fn Scene.magnify(self, edit frame: Frame, lens: Lens, followed: Bee?, world: World, light: Light) -> Texture {
+fn Scene.magnify(
+  self,
+  edit frame: Frame,
+  lens: Lens,
+  followed: Bee?,
+  world: World,
+  light: Light,
+) -> Texture {
   // It has twice the pixels that it needs, since it seldom lines up with the screen's.
   side = (4 * lens.radius / light.pixel).to_int_clamped(1, 2048)
   frame.render_to_texture(side, side, black.opaque(), (edit pass) => {

@@ -172,7 +172,10 @@ pub fn Election.carve(edit self, site: Site, hollow: Hollow) {
 // Lists the same hollows in another order, which settles a scout's pick between two doors.
 pub fn Election.reorder(edit self, hollows: Map<Site, Hollow>) {
   claim identical(self, Election { ..old self, hollows: @hollows }) and @hollows == old @hollows
-  claim if @outcome == :open and @hollows == hollows { identical(@hollows, hollows) }
+  claim identical(
+    @hollows,
+    if @outcome == :open and @hollows == hollows { hollows } else { old @hollows },
+  )
 
   if @outcome == :open and @hollows == hollows { @hollows = hollows }
 }
