@@ -5,7 +5,7 @@ A homeless swarm hangs from an apple bough, with three minutes of honey. Its hun
     stet run    # serves it at http://127.0.0.1:8080, for a browser that has WebGPU
 
 - **Hold a trunk** to hollow it out. Drag sideways to open or narrow the door, and up or down for the size. The button under each tree has sliders, and can fill the hollow in.
-- **Point at the cluster** for a lens, and **click a scout** to follow her and read what she has seen. F follows the next scout, Shift+F the one before, and L lets her go.
+- **Point at the cluster** for a lens, and **click a scout** to follow her and read what she has seen. A white ring marks her. F follows the next scout, Shift+F the one before, and L lets her go.
 - **Change the rules:** set the quorum, or forbid head-butts. **Experiments** has six setups for a class, and **Results** lists how each election ended, and whether you stepped in. P pauses, and N calls a new swarm.
 - **Undo,** or U, takes back your last change to the hollows or rules.
 - **Trials** holds a hundred elections out of sight, and sets up to four such trials side by side. Pick any of their swarms to watch it on the stage, and meddle with it to ask "What if?"
@@ -21,7 +21,7 @@ Undo can't make it as though a change had never been made where that would break
 
 - A hollow that was filled in comes back as a new site. Scouts who knew or backed it have to find it again (rule 1).
 - An election that a change has closed stays closed, and an Undo after the close is for the next swarm (rule 6). A change to the hollow that has since been chosen can't be undone, so the button is disabled (rule 8).
-- A change during the debate still counts as stepping in once it's undone, and so does an Undo during the debate (rule 11). A "What if?" stays one (rule 13).
+- A change during the debate still counts as stepping in once it's undone, and so do an Undo during the debate and a drag that comes back (rule 11). A "What if?" stays one (rule 13).
 
 ## Trials
 
@@ -51,12 +51,14 @@ These are proved of the world that plays the election out, in site/src/life.
 11. **A result says that the viewer stepped in exactly when its hollows or rules changed during its debate,** which runs from the end of the swarm's arrival to the close. A change that's put back counts, and so does one that closes the election. An action that changes nothing doesn't, and a change after the close marks neither that election nor the next.
 12. **A replay that's left alone ends as its trial recorded,** with the same outcome at the same second, and never changes the results. It has its swarm's hollows and rules, and stays a replay until the next swarm.
 13. **A replay becomes a "What if?" exactly when its hollows or rules change before the close,** even during the arrival, and stays one if they're put back.
+14. **One Undo takes back one whole change, and leaves every earlier change in place.** It puts one hollow or one rule back as it was before the last change, and no other moves. All that's done to it while it's held is one change, or none if it ends as it began. There's nothing to undo just after an Undo, in a new swarm, while anything is held, or if the change was to the chosen hollow. Otherwise the last change can always be undone.
+15. **Undo never gives back honey or time.** Nor does it change a scout, except that she forgets a hollow that it fills in.
 
 These are proved of the trials, in site/src/life and site/src/page/marks.stet.
 
-14. **A trial records how each swarm would end if left alone,** with the hollows and rules that the trial began with. It counts them in the order that they started, up to 100, with none skipped or repeated. No two swarms of a visit's trials have the same seed.
-15. **One trial runs at a time, and one that has ended or been stopped never changes.** They're numbered from 1, and the latest four are kept.
-16. **Each finished swarm has exactly one mark,** in the row of its ending and with its own seconds, and a row's count is the number of its marks. The swarms that chose a best hollow are just those whose hollow no other outranks in worth. At least half of those that found a home took no longer than the median, and at least half took no less.
+16. **A trial records how each swarm would end if left alone,** with the hollows and rules that the trial began with. It counts them in the order that they started, up to 100, with none skipped or repeated. No two swarms of a visit's trials have the same seed.
+17. **One trial runs at a time, and one that has ended or been stopped never changes.** They're numbered from 1, and the latest four are kept.
+18. **Each finished swarm has exactly one mark,** in the row of its ending and with its own seconds, and a row's count is the number of its marks. The swarms that chose a best hollow are just those whose hollow no other outranks in worth. At least half of those that found a home took no longer than the median, and at least half took no less.
 
 The proofs stop at those values, and don't rule out a panic. They say nothing of where a bee is, what's drawn or printed, or whether a control makes the right move. Ranges and indexes that aren't proved are checked at run time.
 
@@ -67,6 +69,9 @@ The rest is only tested:
 - That the bees and hollows follow the election while a viewer meddles at random: a scout who counts as inside is within the hollow's walls or its doorway, none flies behind a placard, every backer has been there since it was carved, and there are as many scouts on the stage in each color as its tally says. Just the election's hollows are cut open, and each rim has its share of that election's quorum. After the close, only the winner has a whole ring of its color.
 - That no bee leaves with the cloud before takeoff, and that all of them go in at the chosen door.
 - That a click or the keyboard can follow a scout, that a second finger can't spoil a carving, and that a thumb can scroll to the toolbar.
+- That a press on a trunk or a slider holds it until it's let go, by mouse or by touch, and that Undo's button, key and tip follow the world. That a slip that's undone during the arrival leaves that election and the next dawn as they'd have been.
+- That the followed scout alone has a ring, which stays with her, and that her color shows in a crowd.
+- That the stage comes into view on a phone when the viewer calls a swarm, that the toolbar fits at widths of 360, 820 and 1366, and that an upright tablet's placards are in view, with print as large as a laptop's.
 - That the controls reach the world, and that the placards, gauges, chart and results print its figures, before the close and after it. That covers the worths, the backers that a full hollow lacks, and "Yes" or "No" for stepping in.
 - That the chart's marks line up with its lines, its initials never overlap, and both are large enough on a laptop and a phone.
 - That running or stopping a trial changes neither the stage nor Results, that nothing done on the stage changes a trial, and that a trial takes what "New swarm" would get.
@@ -89,17 +94,20 @@ The rest is only tested:
 - Scouts in a hollow that's filled in stop counting at once, and fly out through the wood. The chart catches up at its next second.
 - A scout stops being inside as she makes up her mind.
 - Rims and gauges show the scouts inside, and stop at full. A full hollow's placard has the true number inside, and how many more backers it needs. If it's full at the close and isn't chosen, its rim and gauge turn gray, and its placard says that it lost. The winner's says how many it won with inside.
+- Two fingers on different controls make a change each, and Undo takes back the one that ended last. Two on the same hollow make one change. If a drag outlasts its swarm, only the rest of it can be undone.
+- On a phone, "Watch", an experiment and "New swarm" scroll to the stage, but a dawn doesn't. Toasts are at the foot of the screen there.
+- On an upright tablet, the placards stay under their trees and grow down into the meadow.
 - Results and Trials show everything without scrolling sideways, at any width from 360 up.
 - When an election ends, its hollows and tallies stay on view as they were at that moment. Later changes wait for the next swarm: the tree's placard says so, its button has the coming shape, and the trunk has that shape's outline. The chosen hollow can't be touched until then. Every swarm finds the hollows empty.
 - A trial's marks pile up where they'd overlap, and tall piles are squeezed so that a trial fits a laptop's screen. A click or a tap in a row picks the nearest mark, and the list above has every swarm by number.
 - "Watch" leaves the pause and the speed as they were, as an experiment does. "New swarm" ends a replay, and calls a fresh swarm.
 - If the code that runs a trial can't be downloaded, the trial stops and the page says so.
 - The viewer's work isn't kept. A reload starts afresh, without their hollows, rules, results or trials. An experiment replaces the wood and the rules, with no undo. Results has the latest 100 elections.
-- Every visit opens on the same debate. Until the viewer changes a hollow or picks an experiment, each dawn brings new hollows. A click that leaves a hollow as it was isn't a change.
+- Every visit opens on the same debate. Until the viewer changes a hollow or picks an experiment, each dawn brings new hollows. A click or a drag that leaves a hollow as it was isn't a change, and one that's undone doesn't count.
 
 ## The code
 
-It's in site/src. rules/ has the election, in whole numbers. life/ plays it out in space and time, starting from world.stet. picture/ draws that, starting from scene.stet, with no images. page/ has the labels and the controls. page/lab.stet runs the trials in a worker, a swarm at a time, by life/unseen.stet. Measured by hand in Chromium, a trial took 4 to 8 seconds.
+It's in site/src. rules/ has the election, in whole numbers. life/ plays it out in space and time, starting from world.stet, and its undo.stet keeps what can be taken back. picture/ draws that, starting from scene.stet, with no images. page/ has the labels and the controls. page/lab.stet runs the trials in a worker, a swarm at a time, by life/unseen.stet. Measured by hand in Chromium, a trial took 4 to 8 seconds.
 
     stet prove --thorough
     stet test --thorough --scripts
