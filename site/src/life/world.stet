@@ -426,7 +426,6 @@ pub fn World.undo(edit self) {
   }
 
   before = copy (@undoable() else return)
-  prove not @history.under_way.has(before.setting)
   prove not @setup.agrees_on(before.setting, before.setup)
   match before.setting {
     :hollow(site) => {
