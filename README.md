@@ -95,7 +95,7 @@ The rest is only tested:
 - A scout stops being inside as she makes up her mind.
 - Rims and gauges show the scouts inside, and stop at full. A full hollow's placard has the true number inside, and how many more backers it needs. If it's full at the close and isn't chosen, its rim and gauge turn gray, and its placard says that it lost. The winner's says how many it won with inside.
 - Two fingers on different controls make a change each, and Undo takes back the one that ended last. Two on the same hollow make one change. If a drag outlasts its swarm, only the rest of it can be undone.
-- On a phone, "Watch", an experiment and "New swarm" scroll to the stage, but a dawn doesn't. Toasts are at the foot of the screen there.
+- On a phone, "Watch", an experiment and "New swarm" scroll to the stage, but a dawn doesn't. Toasts go low on the screen there, to keep off the stage.
 - On an upright tablet, the placards stay under their trees and grow down into the meadow.
 - Results and Trials show everything without scrolling sideways, at any width from 360 up.
 - When an election ends, its hollows and tallies stay on view as they were at that moment. Later changes wait for the next swarm: the tree's placard says so, its button has the coming shape, and the trunk has that shape's outline. The chosen hollow can't be touched until then. Every swarm finds the hollows empty.

@@ -176,3 +176,8 @@ dialog:has(.trials) { width: 84rem; margin-top: 1rem; }
   .chart { grid-area: auto; max-height: 13rem; }
   .toasts { --toasts-inset: auto 1rem 1rem auto; } /* Keep them off the stage, and off a trial's buttons. */
 }
+
+/* An upright phone has room to keep them off the toolbar too. */
+@media (max-width: 760px) and (orientation: portrait) {
+  main:not(:has(.trials)) .toasts { --toasts-inset: auto 1rem 13rem auto; }
+}

@@ -200,7 +200,7 @@ test "on a phone, each swarm that the viewer calls brings the stage into view" {
   expect viewer.is_in_view(tab, height, css("canvas"))
   expect not tab.bounding_box(css(".toast")).overlaps(tab.bounding_box(css("canvas")))
 
-  wait(9s)
+  if width > height { wait(9s) }  // On its side, a phone has no room for the toast to keep clear.
   scroll_to_toolbar(tab, height)
   tab.click("New swarm")
   expect viewer.is_in_view(tab, height, css("canvas"))
