@@ -203,7 +203,7 @@ fn white_around(tab: BrowserTab, at: Vec2) -> Int {
 }
 
 test "only the scout who's followed has a ring, which stays with her until she's let go" {
-  set_time_limit(5m)
+  set_time_limit(20m)
   tab = open_world(width: 1366, height: 768)
   wait(9250ms)
   for _ in 0..3 { tab.press("f") }

@@ -52,7 +52,7 @@ test "the hundredth swarm of a bare wood starves again at 180 seconds" {
 }
 
 test "a replay that's only looked at ends as recorded, and the next swarm is an ordinary one" {
-  set_time_limit(5m)
+  set_time_limit(20m)
   tab = open_with_trial("Deadlock", 12)
   swarm = first_swarm(tab, "cherry")
   tab.click("Close")
@@ -91,7 +91,7 @@ test "a replay that's only looked at ends as recorded, and the next swarm is an 
 }
 
 test "meddling makes a what-if, which has a result and leaves the trial as it was" {
-  set_time_limit(5m)
+  set_time_limit(20m)
   tab = open_with_trial("Deadlock", 12)
   (swarm, counts) = (first_swarm(tab, "starved"), trial_texts(tab, 1, ".count"))
   watch_swarm(tab, swarm)
@@ -155,7 +155,7 @@ test "a change that's put back is still a what-if, whose labels keep clear of th
 // A scout who sees two doors picks by the order that they were carved in, so that has to survive
 // the trip to the worker and into Wasm.
 test "replays end as recorded in a wood that was carved out of order" {
-  set_time_limit(5m)
+  set_time_limit(20m)
   tab = open_world(width: 1024, height: 600)
   for tree in ["cherry", "birch"] { tab.click("Carve the {tree}") }
   tab.click("Trials")

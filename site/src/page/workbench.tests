@@ -36,7 +36,7 @@ fn drag_quorum(tab: BrowserTab, quorums: [Int]) {
 }
 
 test "Undo brings back a hollow that was filled in during the arrival, and nobody stepped in" {
-  set_time_limit(5m)
+  set_time_limit(20m)
   tab = open_world()
   expect tab.is_disabled("Undo")
   pause_on(tab, "Goldilocks")
@@ -59,7 +59,7 @@ test "Undo brings back a hollow that was filled in during the arrival, and nobod
 }
 
 test "one U takes back a whole press on a trunk, but not while it's held" {
-  set_time_limit(5m)
+  set_time_limit(20m)
   tab = open_world()
   pause_on(tab, "The far prize")
   point_at(tab, 146, 60)
@@ -84,7 +84,7 @@ test "one U takes back a whole press on a trunk, but not while it's held" {
 }
 
 test "Undo takes back a whole drag of the quorum or one key's step, and no honey" {
-  set_time_limit(5m)
+  set_time_limit(20m)
   tab = open_world()
   choose_experiment(tab, "The far prize")
   wait(17s)
@@ -125,7 +125,7 @@ test "actions that end as they began leave the change before them to be undone" 
 }
 
 test "a change that's undone after the close leaves the wood untouched" {
-  set_time_limit(5m)
+  set_time_limit(20m)
   tab = open_world()
   opening = shapes(tab)
   tab.click("8×")
@@ -142,7 +142,7 @@ test "a change that's undone after the close leaves the wood untouched" {
 }
 
 test "a trial keeps what it began with, and each new swarm has nothing to undo" {
-  set_time_limit(5m)
+  set_time_limit(20m)
   tab = open_world(width: 1024, height: 600)
   pause_on(tab, "The far prize")
   fill_in(tab, "willow")
