@@ -1,0 +1,40 @@
+# Reviews
+
+## 2027-01-08, at faf5f0d
+
+### What I tried
+
+I played the served page in Chromium with a software GPU, by mouse, touch and keyboard, at widths from 360 to 1920. I didn't try a real GPU, a real phone or another browser.
+
+- **Undo:** each kind of slip in a paused debate, played on to its close. Also diagonal and interrupted touches, letting go outside the window or after the sliders had closed, and double clicks on "Fill it in".
+- **About 2,000 random actions,** over 52 elections. All 300 Undos restored the right hollows and rules and gave back no honey, and the tallies always added up to 100.
+- **Trials:** five full ones, whose medians matched their lists, and 25 of their replays, which all ended as recorded. Also quick starts and stops, and a failed download followed by a new trial.
+- **The three looks:** the stage comes into view at five small sizes, the placards fit at 820 by 1180, and the followed scout has her ring.
+
+### One bug
+
+**Shrinking a hollow while paused, and then undoing it, can change which tree wins.**
+
+- **Input.** Open the page, and pause after 10 seconds, at 1,420 g of honey. Set the oak's Size from 75 to 63 L, by its slider or its trunk. Press U, and play on.
+- **Right answer.** The pine wins at 91 seconds, as it does after the pause alone. The ticket says that Undo takes a change back "as though they had never made it". No time passed and no scout judged the smaller oak, and this isn't one of README.md's exceptions to that promise. Enlarging the oak, carving the birch or flipping head-butts at the same moment, and undoing it, does leave the pine winning at 91.
+- **What it did.** The oak reads "75 L, 10% open" again, but **the oak wins, at 72 seconds**. Results says "Yes" for stepping in, just as it does for those harmless slips.
+
+Dragging the trunk to 63 L and back before letting go does the same, though the ticket says that isn't a change. Of 15 such slips of 12 L, on three trees at five moments, 3 changed the winner and 7 more changed only the seconds, once from 91 to 177. Even one liter can change the seconds.
+
+This prints the oak's row. Without the line that sets the size and presses U, it prints the pine's.
+
+    stet eval site/src/app.stet --for 4m "$(tr -d '\n' <<'END'
+    tab = open_world(); wait(9500ms); tab.press("p");
+    tab.click("75 L, 10% open"); tab.type("Size", "63"); tab.press("u"); tab.press("escape");
+    tab.click("8×"); tab.press("p"); wait(16s); tab.click("Results"); tab.texts(css(".results td"))
+    END
+    )"
+
+### For the owner to decide
+
+README.md names the first three as deliberate, but each still lets one slip spoil an experiment. I saw them all in the opening debate.
+
+1. **Should undoing "Fill it in" bring the backers back, if no time has passed?** Paused at 1,420 g, the pine leads with 9 for. Filled in and undone, it has 0 for, and the oak goes on to win at 86 seconds. This is the slip that the ticket opens with.
+2. **Should a slip of the quorum be able to end an election for good?** Paused at 1,120 g, one click near the slider's left end sets it to 3, and the oak wins at once. Undo gives quorum 20 again, but the oak has still won, and its row stays in Results.
+3. **Should a slip on the hollow that then wins be undoable for the next swarm?** Paused at 920 g, drag the pine from 40 to 49 L, and play on. The pine wins a few seconds later, Undo is disabled, and the old figures are shown nowhere.
+4. **Should a hollow's sliders keep clear of Undo?** At 1366 by 768 and 1280 by 720, the birch's and the pine's panels cover the button, just when a slip of a slider calls for it. U works, and so does closing the panel first.
