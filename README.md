@@ -38,29 +38,33 @@ These are proved of the election, in site/src/rules, for any order of moves by t
 1. **No scout dances for, or backs, a site that she hasn't inspected herself.** She learns of a hollow only from inside it. Nobody knows, backs or visits a hollow that has been filled in, so one that's carved there later is a new site.
 2. **Each scout backs at most one site.** Each tally is exactly the number of scouts who back that site, and the tallies and the undecided add up to all the scouts.
 3. **The swarm leaves only for a hollow that had a quorum inside it together and a quorum of backers at the same moment.** First-time visitors count as inside, and backers count wherever they are. No election stays open once a hollow has both. If lowering the quorum gives several hollows both, the one of them with the most inside wins, or else the nearest. A swarm whose honey has run out can't choose.
-4. **Support fades.** A backer's zeal for her site never rises, and it falls each time that she judges the hollow again or is butted. A butt ends her dance, each waggle uses up one of its runs, and each return to the hollow makes her next dance shorter. One who has given a site up can be won over again, with fresh zeal.
-5. **The viewer changes only what they touch.** Carving and setting the quorum change no scout, no other hollow and no honey. Filling in a hollow keeps the honey, the quorum, the other hollows and all that the scouts know of them, feel for them or are doing about them.
+4. **Support fades.** A backer never grows keener on her site, and she cools each time that she inspects it again or is butted. Every dance runs down, a butt ends it, and each return to the hollow makes the next one shorter. One who has given a site up can be won over afresh.
+5. **The viewer changes only what they touch.** Carving and setting the quorum leave the honey and the other hollows alone, and change nothing that a scout knows, backs or is busy with. The same goes for filling in a hollow, except that the scouts forget it and give it up.
 6. **A closed election never changes.**
 
 These are proved of the world that plays the election out, in site/src/life.
 
 7. **A swarm chooses or starves within three minutes of its arrival,** by the world's clock, unless the viewer replaces it with a new one.
-8. **An open election has the viewer's hollows, quorum and rule on head-butts.** Nobody is butted while they're forbidden. A closed election stays until the next swarm, and its chosen hollow can't be changed.
+8. **An open election has the viewer's hollows, quorum and rule on head-butts.** Nobody is butted while head-butts are off. A closed election stays until the next swarm, and its chosen hollow can't be changed.
 9. **The chart's figures are the backers.** There's one count for each second and one at the close. Each is exact when it's taken, and is never rewritten. The results change only when an election closes.
 10. **The cloud is sent only to the door of a hollow that had both quorums,** and the countdown to its takeoff never stalls.
 11. **A result says that the viewer stepped in exactly when its hollows or rules changed during its debate,** which runs from the end of the swarm's arrival to the close. A change that's put back counts, and so does one that closes the election. An action that changes nothing doesn't, and a change after the close marks neither that election nor the next.
 12. **A replay that's left alone ends as its trial recorded,** with the same outcome at the same second, and never changes the results. It has its swarm's hollows and rules, and stays a replay until the next swarm.
 13. **A replay becomes a "What if?" exactly when its hollows or rules change before the close,** even during the arrival, and stays one if they're put back.
-14. **One Undo takes back one whole change, and leaves every earlier change in place.** It puts one hollow or one rule back as it was before the last change, and no other moves. All that's done to it while it's held is one change, or none if it ends as it began. There's nothing to undo just after an Undo, in a new swarm, while anything is held, or if the change was to the chosen hollow. Otherwise the last change can always be undone.
-15. **Undo never gives back honey or time.** Nor does it change a scout, except that she forgets a hollow that it fills in.
+14. **One Undo takes back one whole change, and leaves every earlier change in place.** It puts one hollow or one rule back as it was before the last change. A whole drag is one change, or none if it ends where it began. If a new swarm comes in mid-drag, only the rest of the drag counts. There's nothing to undo just after an Undo, at the start of a new swarm, while a trunk or a slider is held, or if the change was to the chosen hollow. Otherwise the last change can always be undone.
+15. **Undo never gives back honey or time.** Nor does it change what a scout knows, backs or is busy with, except that undoing a new hollow makes her forget it. So it doesn't bring back lost backers.
 
 These are proved of the trials, in site/src/life and site/src/page/marks.stet.
 
-16. **A trial records how each swarm would end if left alone,** with the hollows and rules that the trial began with. It counts them in the order that they started, up to 100, with none skipped or repeated. No two swarms of a visit's trials have the same seed.
+16. **A trial records how each swarm would end if left alone,** with the hollows and rules that the trial began with. It counts them in the order that they started, up to 100, with none skipped or repeated. No two swarms of a visit's trials start from the same random seed.
 17. **One trial runs at a time, and one that has ended or been stopped never changes.** They're numbered from 1, and the latest four are kept.
-18. **Each finished swarm has exactly one mark,** in the row of its ending and with its own seconds, and a row's count is the number of its marks. The swarms that chose a best hollow are just those whose hollow no other outranks in worth. At least half of those that found a home took no longer than the median, and at least half took no less.
+18. **Each finished swarm has exactly one mark,** in the row of its ending and with its own seconds, and a row has no other marks. "Chose a best hollow" counts just the swarms whose home had the highest worth, or tied for it. Of the swarms that found a home, at least half took no longer than the median, and at least half took no less.
 
-The proofs stop at those values, and don't rule out a panic. They say nothing of where a bee is, what's drawn or printed, or whether a control makes the right move. Ranges and indexes that aren't proved are checked at run time.
+The proofs leave these gaps:
+
+- **They don't cover where a bee is,** though that sways the election. So rules 5, 14 and 15 don't promise that a debate goes on as it would have without a change that's undone. Shrinking a hollow moves the scouts inside it, and can change the winner even if it's undone while paused. REVIEWS.md has that as a bug.
+- **They cover the figures, and not the page:** neither what's drawn or printed, nor whether a control makes the right move.
+- **They don't rule out a panic,** in which the program stops what it's doing with an error. Ranges and indexes that aren't proved are checked as it runs.
 
 The rest is only tested:
 
