@@ -1,6 +1,7 @@
 import ../rules/election { Outcome, Quorum }
 import ./body { is_in_the_clear }
 import ./meddler { Script, busy_script }
+import ./opening
 
 const excellent = Hollow { liters: 40, exposure: 10 }
 const fair = Hollow { liters: 40, exposure: 55 }
@@ -154,4 +155,19 @@ test "a scout finds her way out of any hollow, however it's reshaped around her"
     steps += 1
     expect steps < 11 * steps_per_second
   }
+}
+
+test "the seven scouts in the opening's oak are within it at 10 L, and go back after an Undo" {
+  var wood = opening.first_world()
+  for _ in 0..600 { wood.step() }
+  (before, tiny) = (copy wood.debate.bodies, Hollow { liters: 10, exposure: 10 })
+  wood.carve(:oak, tiny)
+  inside = List.filled_by(100, id => id).filter(id => wood.debate.task(id) == :inspecting(:oak))
+  expect inside.size == 7
+  for id in inside {
+    expect is_in_hollow_or_doorway(wood.debate.bodies[id].at, stage.cavity(:oak, tiny))
+  }
+
+  wood.undo()
+  expect wood.debate.bodies.map(body => body.at) == before.map(body => body.at)
 }

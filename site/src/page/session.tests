@@ -166,3 +166,17 @@ test "replays end as recorded in a wood that was carved out of order" {
     tab.click("Trials")
   }
 }
+
+test "a shrink that's undone within one pause is a what-if that ends as recorded" {
+  set_time_limit(20m)
+  tab = open_with_trial("The far prize", 1)
+  swarm = listed_swarms(tab, 1)[0]
+  watch_swarm(tab, swarm)
+  expect becomes_true(60s, () => tab.texts(css(".oak .inside")) == ["3 of 20 inside"])
+  tab.press("p")
+  tab.click(css(".oak .reshape"))
+  tab.type("Size", "10")
+  for key in ["u", "escape", "p"] { tab.press(key) }
+  expect tab.texts(css(".replay")) == ["What if? Trial 1, swarm 1"]
+  expect finish(tab) == (swarm.ending, swarm.seconds)
+}

@@ -1,5 +1,5 @@
 // Undo, as the viewer sees it.
-import test_tabs { BrowserTab, becomes_true, css, open_blank_tab, open_tab, wait }
+import test_tabs { BrowserTab, TestColor, becomes_true, css, open_blank_tab, open_tab, wait }
 import ../viewer { choose_experiment, open_world, point_at, run_trial, trial_texts }
 
 with test_tabs
@@ -248,4 +248,84 @@ test "a finger's drag of a slider is one change, and so is a tap on it" {
 
   tab.tap("Quorum")
   expect undo_tip(tab) == "Undo changing the quorum from 40 to 21"
+}
+
+// ## Slips within one pause
+
+fn pause_at_1420_grams() -> BrowserTab {
+  tab = open_world()
+  wait(9500ms)
+  tab.press("p")
+  expect tab.texts(css(".honey")) == ["1,420 g of honey left"]
+  tab
+}
+
+fn set_size(tab: BrowserTab, tree: Str, sizes: [Int]) {
+  tab.click(css(".{tree} .reshape"))
+  for liters in sizes { tab.type("Size", "{liters}") }
+  tab.press("escape")
+}
+
+// Presses at the first of these places, moves through the rest, and keeps hold.
+fn drag_trunk(tab: BrowserTab, places: [(F64, F64)]) {
+  for k, (x, y) in places {
+    point_at(tab, x, y)
+    if k == 0 { tab.pointer_down() }
+  }
+}
+
+fn await_close(tab: BrowserTab) {
+  expect becomes_true(25s, () => tab.count(css(".chosen")) == 1)
+}
+
+test "a hollow that has its old shape when play goes on leaves the pine to win at 91 seconds" {
+  set_time_limit(20m)
+  tab = pause_at_1420_grams()
+  match each("undo", "drag back", "by hand", "undo a drag") {
+    "undo" => {
+      set_size(tab, "oak", [63])
+      tab.press("u")
+    }
+    "drag back" => {
+      drag_trunk(tab, [(63, 55), (63, 59)])
+      expect shapes(tab)[0] == "63 L, 10% open"
+      point_at(tab, 63, 55)
+      tab.pointer_up()
+    }
+    "by hand" => set_size(tab, "oak", [63, 75])
+    else => {
+      drag_trunk(tab, [(105, 55), (95, 66)])
+      tab.pointer_up()
+      expect shapes(tab)[2] == "10 L, 100% open"
+      tab.press("u")
+    }
+  }
+
+  tab.click("8×")
+  tab.press("p")
+  await_close(tab)
+  expect tab.texts(css(".chosen h2")) == ["Pine"]
+  tab.click("Results")
+  expect tab.texts(css(".results td"))[5..] == ["91", "Yes"]
+}
+
+// The colors where the oak's scouts are in the debate that's paused at 1,420 g.
+fn colors_at_oak_scouts(tab: BrowserTab) -> List<TestColor> {
+  viewer.look(tab)
+  debate = viewer.twin_after(9500ms).debate
+  List
+    .filled_by(100, id => id)
+    .filter(id => debate.election.scouts[id].task == :inspecting(:oak))
+    .map(id => viewer.color_of(tab, debate.bodies[id].at))
+}
+
+test "the scouts in a shrunken hollow still count, and Undo shows them where they were" {
+  set_time_limit(20m)
+  tab = pause_at_1420_grams()
+  before = colors_at_oak_scouts(tab)
+  set_size(tab, "oak", [10])
+  expect tab.texts(css(".oak .inside")) == ["7 of 20 inside"]
+  expect colors_at_oak_scouts(tab) != before
+  tab.press("u")
+  expect colors_at_oak_scouts(tab) == before
 }
