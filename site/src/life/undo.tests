@@ -238,3 +238,43 @@ test "an Undo goes back to just before the last gesture that changed anything" (
     expect wood.undoable()?.setup == kept
   }
 }
+
+// ## Slips within one pause
+
+type Slip = by_hand(Site, Hollow) | undone(Site, Hollow) | dragged(Site, Hollow)
+type Slips = List<Slip> where it.size <= 6
+
+// Each hollow that's still out of shape is put back by hand.
+fn slip_and_mend(edit wood: World, slips: [Slip]) {
+  shapes = copy wood.setup.hollows
+  for slip in slips {
+    :by_hand(site, shape) | :undone(site, shape) | :dragged(site, shape) = slip
+    before = copy wood.setup.hollows.get(site)
+    if before is none and slip is not :undone(_, _) { continue }
+    if slip is :dragged(_, _) { wood.grab(1, :hollow(site)) }
+    wood.carve(site, shape)
+    if slip is :dragged(_, _) and before is some(start) { wood.carve(site, start) }
+    wood.release(1)
+    if slip is :undone(_, _) and before != shape { wood.undo() }
+  }
+
+  for site, shape in shapes { wood.carve(site, shape) }
+}
+
+test "a debate goes on as after the pause alone, if its hollows have their old shapes again" (
+  slips: Slips,
+  moment: u8,
+  seed: u8,
+) {
+  set_time_limit(2m)
+  var slipped = World(Lesson.far_prize.setup(), seed)
+  for _ in 0..1200 + Int(moment) * 7 { slipped.step() }
+  var untouched = copy slipped
+  slip_and_mend(edit slipped, slips)
+  for _ in 0..2 {
+    expect slipped.debate.bodies == untouched.debate.bodies
+    expect slipped.debate.election == untouched.debate.election
+    step_for(edit slipped, 10)
+    step_for(edit untouched, 10)
+  }
+}

@@ -1,7 +1,7 @@
 // An election that's held out of sight, where nobody can meddle.
 import ../rules/day { steps_per_second }
 import ../rules/election { full_honey }
-import ../rules/hollow { Site }
+import ../rules/hollow { Hollow, Site }
 import ./debate { Debate, steps_per_gram }
 import ./setup { Setup }
 
@@ -35,6 +35,22 @@ spec fn ending_within(debate: Debate, steps: Int) -> Ending? {
 fn after_step(debate: Debate) -> Debate? {
   var next = copy debate
   next.step()
+  next
+}
+
+// However the hollows are reshaped between two steps, if they get their old shapes back then it's
+// the very same debate, down to where each scout is. So it ends as it would have.
+pub proof fn reshaping_leaves_no_trace(debate: Debate, shapes: [(Site, Hollow)]) {
+  claim if after_step(debate) is some(paused)
+      and after_reshaping(paused, shapes) is some(resumed)
+      and resumed.election.hollows == paused.election.hollows {
+    identical(resumed, paused) and ending_if_left_alone(resumed) == ending_if_left_alone(paused)
+  }
+}
+
+fn after_reshaping(debate: Debate, shapes: [(Site, Hollow)]) -> Debate? {
+  var next = copy debate
+  for (site, hollow) in shapes { next.carve(site, hollow) }
   next
 }
 
