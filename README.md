@@ -14,6 +14,7 @@ A homeless swarm hangs from an apple bough, with three minutes of honey. Its hun
 
 - One change is a whole press on a trunk, a whole drag of a slider, one key's step of a slider, "Carve", "Fill it in", or a flip of "Head-butts". An action that ends with the hollows and rules as they began isn't a change, so the one before it can still be undone.
 - One Undo takes back one whole change, and leaves every earlier change in place. It never gives back honey or time, and it works while paused. A wood that was untouched before the change is untouched again, so the next dawn brings new hollows.
+- However a hollow is reshaped during one pause, if it has its old shape when play goes on, the debate goes on just as after the pause alone. That holds whether it's put back by Undo, by the same drag or by hand. Nothing is promised once time has passed.
 - There's one step, and no redo. With nothing to take back, or while a trunk or a slider is held, the button is disabled and U does nothing. Otherwise its tip says what it would take back.
 - Each new swarm starts with nothing to undo, however it came. A trial keeps the hollows and rules that it began with.
 
@@ -53,16 +54,17 @@ These are proved of the world that plays the election out, in site/src/life.
 13. **A replay becomes a "What if?" exactly when its hollows or rules change before the close,** even during the arrival, and stays one if they're put back.
 14. **One Undo takes back one whole change, and leaves every earlier change in place.** It puts one hollow or one rule back as it was before the last change. A whole drag is one change, or none if it ends where it began. If a new swarm comes in mid-drag, only the rest of the drag counts. There's nothing to undo just after an Undo, at the start of a new swarm, while a trunk or a slider is held, or if the change was to the chosen hollow. Otherwise the last change can always be undone.
 15. **Undo never gives back honey or time.** Nor does it change what a scout knows, backs or is busy with, except that undoing a new hollow makes her forget it. So it doesn't bring back lost backers.
+16. **Reshaping hollows and putting them back, with no time in between, never alters how or when the election ends.** It leaves the very same debate, down to where each scout is.
 
 These are proved of the trials, in site/src/life and site/src/page/marks.stet.
 
-16. **A trial records how each swarm would end if left alone,** with the hollows and rules that the trial began with. It counts them in the order that they started, up to 100, with none skipped or repeated. No two swarms of a visit's trials start from the same random seed.
-17. **One trial runs at a time, and one that has ended or been stopped never changes.** They're numbered from 1, and the latest four are kept.
-18. **Each finished swarm has exactly one mark,** in the row of its ending and with its own seconds, and a row has no other marks. "Chose a best hollow" counts just the swarms whose home had the highest worth, or tied for it. Of the swarms that found a home, at least half took no longer than the median, and at least half took no less.
+17. **A trial records how each swarm would end if left alone,** with the hollows and rules that the trial began with. It counts them in the order that they started, up to 100, with none skipped or repeated. No two swarms of a visit's trials start from the same random seed.
+18. **One trial runs at a time, and one that has ended or been stopped never changes.** They're numbered from 1, and the latest four are kept.
+19. **Each finished swarm has exactly one mark,** in the row of its ending and with its own seconds, and a row has no other marks. "Chose a best hollow" counts just the swarms whose home had the highest worth, or tied for it. Of the swarms that found a home, at least half took no longer than the median, and at least half took no less.
 
 The proofs leave these gaps:
 
-- **They don't cover where a bee is,** though that sways the election. So rules 5, 14 and 15 don't promise that a debate goes on as it would have without a change that's undone. Shrinking a hollow moves the scouts inside it, and can change the winner even if it's undone while paused. REVIEWS.md has that as a bug.
+- **Only rule 16 covers where a bee is,** though that sways the election. So rules 5, 14 and 15 don't promise that a debate goes on as it would have without a change that's undone. Rule 16 is about the carving itself, once the debate has begun. That a pause stops time, and that a drag or an Undo does nothing more to the debate, are only tested.
 - **They cover the figures, and not the page:** neither what's drawn or printed, nor whether a control makes the right move.
 - **They don't rule out a panic,** in which the program stops what it's doing with an error. Ranges and indexes that aren't proved are checked as it runs.
 
@@ -93,7 +95,7 @@ The rest is only tested:
 - A placard has the worth of the hollow on view. A verdict that names a better hollow gives both worths as they were at the close.
 - The chart marks seconds and backers, and its scales grow to the next mark as they're needed. Each line ends in its tree's initial, and initials that would overlap are stacked, each with a dotted lead to its line. A tree that never had a backer has neither.
 - Only scouts vote. The workers catch the ripples' light, but take no side.
-- A reshaped hollow is still the same site, and its backers find out at their next visit. Walls that close in take the scouts inside along with them.
+- A reshaped hollow is still the same site, and its backers find out at their next visit. Walls that close in take the scouts inside along with them, and take them back if they open again within the same pause.
 - A press on a trunk carves, even if a scout is there. While one finger carves, the others are ignored.
 - Scouts in a hollow that's filled in stop counting at once, and fly out through the wood. The chart catches up at its next second.
 - A scout stops being inside as she makes up her mind.

@@ -34,6 +34,10 @@ const desperation = 25
 pub type Message = dance(Site) | stop | piping
 pub data Signal { message: Message, at: Vec2, age: F32 = 0 }
 
+// The hollows, and where the scouts were, when time last passed.
+data Snapshot { hollows: Map<Site, Hollow>, bodies: List<Body> } where bodies.size == scout_count
+
+// `before_carving` is kept until the next step, or until a carving puts the hollows back.
 pub type Debate {
   pub election: Election,
   pub allows_butting: Bool = true,
@@ -41,6 +45,7 @@ pub type Debate {
   pub readonly signals: List<Signal> = [],
   pub readonly steps: Int = 0,
   rng: Rng,
+  before_carving: Snapshot? = none,
 } where bodies.size == scout_count
 
 pub fn Debate.new(take election: Election, seed: Int) -> Debate {
@@ -64,21 +69,67 @@ fn shift_seat(edit body: Body, edit rng: Rng) {
   if is_good_seat(nearby) { body.seat = nearby }
 }
 
-// Walls that close in take the scouts inside along with them.
+// Walls that close in take the scouts inside along with them. Each reshaping starts from where they
+// were at the last step, so until the next one they go back with the walls.
 pub fn Debate.carve(edit self, site: Site, hollow: Hollow) {
+  claim every paused: Debate {
+    if (old self).is_reshaped_from(paused) { @is_reshaped_from(paused) }
+  }
+
   if @election.outcome != :open { return }
+  before = @before_carving.take() else Snapshot { hollows: @election.hollows, bodies: @bodies }
   @election.carve(site, hollow)
-  @confine_inspectors()
+  spec start = self
+  spec b = before
+  for id in 0..scout_count {
+    invariant identical(self, Debate { ..start, bodies: @bodies })
+    invariant every other in 0..scout_count {
+      if other >= id or @election.scouts[other].task != :inspecting(site) {
+        identical(@bodies[other], start.bodies[other])
+      } else if before.hollows.get(site) == hollow {
+        identical(@bodies[other], before.bodies[other])
+      }
+    }
+
+    if @task(id) != :inspecting(site) { continue }
+    @bodies[id] = before.bodies[id]
+    if before.hollows.get(site) != hollow { @confine(id) }
+  }
+
+  if @election.hollows != before.hollows { @before_carving = before }
+  prove every paused: Debate {
+    if (old self).is_reshaped_from(paused) { @election.is_carved_from(paused.election) }
+  }
+
+  prove every paused: Debate {
+    if (old self).is_reshaped_from(paused) {
+      b.hollows == paused.election.hollows and identical(b.bodies, paused.bodies)
+    }
+  }
+
+  prove every paused: Debate {
+    if b.hollows == paused.election.hollows {
+      (@election.hollows == b.hollows) == (@election.hollows == paused.election.hollows)
+    }
+  }
+
+  prove every paused: Debate {
+    if (old self).is_reshaped_from(paused) {
+      every id in 0..scout_count {
+        (@election.scouts[id].task is :inspecting(tree)
+            and @election.hollows.get(tree) != paused.election.hollows.get(tree))
+          or identical(@bodies[id], paused.bodies[id])
+      }
+    }
+  }
 }
 
 // Whoever counts toward a quorum has to be seen in the hollow or its doorway.
-fn Debate.confine_inspectors(edit self) {
-  for id in 0..scout_count {
-    :inspecting(site) = @task(id) else continue
-    cavity = stage.cavity(site, @inspected_hollow(site))
-    edit body = @bodies[id]
-    (body.at, body.goal) = (cavity.confine(body.at), cavity.confine(body.goal))
-  }
+fn Debate.confine(edit self, id: ScoutId) {
+  :inspecting(site) = @task(id) else return
+  cavity = stage.cavity(site, @inspected_hollow(site))
+  edit body = @bodies[id]
+  (body.at, body.goal) = (cavity.confine(body.at), cavity.confine(body.goal))
 }
 
 fn Debate.inspected_hollow(self, site: Site) -> Hollow {
@@ -92,6 +143,7 @@ pub fn Debate.step(edit self, is_piping: Bool = false) {
     identical(@election, old @election) and @steps == old @steps
   }
 
+  claim if old @election.outcome == :open { @before_carving is none }
   claim if @election.outcome == :open {
     meal = if @steps % steps_per_gram == 0 { 1 } else { 0 }
     @steps == old @steps + 1 and @election.honey == old @election.honey - meal
@@ -103,8 +155,9 @@ pub fn Debate.step(edit self, is_piping: Bool = false) {
   if @election.outcome != :open { return @gather(is_piping) }
 
   @steps += 1
+  @before_carving = none
   for id in 0..scout_count { @step_scout(id) }
-  @confine_inspectors()
+  for id in 0..scout_count { @confine(id) }
   if @steps % steps_per_gram == 0 { @election.eat(1) }
 }
 
@@ -270,3 +323,38 @@ pub fn Debate.is_flying(self, id: ScoutId) -> Bool {
 }
 
 fn Debate.task(self, id: ScoutId) -> Task { @election.scouts[id].task }
+
+// ## For the proof that a reshaping leaves no trace
+
+// It differs from `paused` only in its hollows, and in the scouts inside those that differ.
+pub spec fn Debate.is_reshaped_from(self, paused: Debate) -> Bool {
+  (now, was) = (@election.hollows, paused.election.hollows)
+  is_kept = match @before_carving {
+    some(kept) => now != was and kept.hollows == was and identical(kept.bodies, paused.bodies)
+    none => now == was
+  }
+
+  is_kept
+    and identical(self, Debate {
+      ..paused,
+      election: @election,
+      bodies: @bodies,
+      before_carving: @before_carving,
+    })
+    and @election.is_carved_from(paused.election)
+    and every id in 0..scout_count {
+      (@election.scouts[id].task is :inspecting(site) and now.get(site) != was.get(site))
+        or identical(@bodies[id], paused.bodies[id])
+    }
+}
+
+pub proof fn same_hollows_same_debate(debate: Debate, paused: Debate) {
+  require paused.is_reshaped_from(paused) and debate.is_reshaped_from(paused)
+  require debate.election.hollows == paused.election.hollows
+  claim identical(debate, paused)
+
+  maps_go_by_entries()
+  prove identical(debate.election.hollows.entry_list(), paused.election.hollows.entry_list())
+  prove identical(debate.election, paused.election)
+  prove identical(debate.bodies, paused.bodies)
+}

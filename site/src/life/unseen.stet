@@ -2,7 +2,7 @@
 import ../rules/day { steps_per_second }
 import ../rules/election { full_honey }
 import ../rules/hollow { Hollow, Site }
-import ./debate { Debate, steps_per_gram }
+import ./debate { Debate, same_hollows_same_debate, steps_per_gram }
 import ./setup { Setup }
 
 pub const most_seconds = 180
@@ -46,11 +46,32 @@ pub proof fn reshaping_leaves_no_trace(debate: Debate, shapes: [(Site, Hollow)])
       and resumed.election.hollows == paused.election.hollows {
     identical(resumed, paused) and ending_if_left_alone(resumed) == ending_if_left_alone(paused)
   }
+
+  maps_go_by_entries()
+  paused = after_step(debate) else return
+  resumed = after_reshaping(paused, shapes) else return
+  if debate.election.outcome == :open and resumed.election.hollows == paused.election.hollows {
+    prove paused.is_reshaped_from(paused)
+    prove resumed.is_reshaped_from(paused)
+    same_hollows_same_debate(resumed, paused)
+  }
 }
 
 fn after_reshaping(debate: Debate, shapes: [(Site, Hollow)]) -> Debate? {
+  claim if result is some(next) and debate.is_reshaped_from(debate) {
+    next.is_reshaped_from(debate)
+  }
+
+  claim if result is some(next) and debate.election.outcome != :open { identical(next, debate) }
+
   var next = copy debate
-  for (site, hollow) in shapes { next.carve(site, hollow) }
+  for (site, hollow) in shapes {
+    invariant if debate.election.outcome != :open { identical(next, debate) }
+    invariant if debate.is_reshaped_from(debate) { next.is_reshaped_from(debate) }
+
+    next.carve(site, hollow)
+  }
+
   next
 }
 

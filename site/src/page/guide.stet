@@ -34,6 +34,10 @@ pub view Guide() {
     <dd>
       "Takes back your last change to the hollows or rules, such as a whole drag. There's one step and no redo, and each new swarm starts with nothing to undo. It doesn't wind time back: scouts have to find a hollow that was filled in all over again, a closed election and its chosen hollow stay as they are, and a change during the debate still counts as stepping in."
     </dd>
+    <dt>"Pause"</dt>
+    <dd>
+      "Reshape a hollow as you like during one pause. If it has its old shape when you play on, the debate goes on just as it would have, though you have still stepped in."
+    </dd>
     <dt>"Look closer"</dt>
     <dd>
       "Point at the cluster for a lens. Click a scout to follow her, and the grass to let her go. A white ring marks her."

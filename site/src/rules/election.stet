@@ -156,6 +156,14 @@ pub fn Election.eat(edit self, grams: Grams) {
   if @honey == 0 { @outcome = :starved }
 }
 
+// Only its hollows differ from the other's. None is gone, and they keep their order unless one is
+// new.
+pub spec fn Election.is_carved_from(self, other: Election) -> Bool {
+  identical(self, Election { ..other, hollows: @hollows })
+    and @hollows.size >= other.hollows.size
+    and (@hollows.size > other.hollows.size or identical(@hollows.keys(), other.hollows.keys()))
+}
+
 // Makes a hollow or reshapes one. No scout knows of the change until she next goes inside.
 pub fn Election.carve(edit self, site: Site, hollow: Hollow) {
   claim if old @outcome == :open { @hollows.get(site) == hollow } else { identical(self, old self) }
@@ -165,6 +173,7 @@ pub fn Election.carve(edit self, site: Site, hollow: Hollow) {
 
   claim identical(@scouts, old @scouts)
   claim @quorum == old @quorum and @honey == old @honey and @outcome == old @outcome
+  claim @is_carved_from(old self)
 
   if @outcome == :open { @hollows[site] = hollow }
 }
