@@ -127,7 +127,6 @@ test "actions that end as they began leave the change before them to be undone" 
 test "a change that's undone after the close leaves the wood untouched" {
   set_time_limit(20m)
   tab = open_world()
-  opening = shapes(tab)
   tab.click("8×")
   expect becomes_true(10s, () => tab.count(css(".pine.chosen")) == 1)
   fill_in(tab, "oak")
@@ -136,7 +135,7 @@ test "a change that's undone after the close leaves the wood untouched" {
   expect tab.count(css(".waiting")) == 0 and shapes(tab)[0] == "75 L, 10% open"
 
   expect becomes_true(6s, () => tab.count(css(".chosen")) == 0)
-  expect shapes(tab) != opening and tab.count(css(".reshape")) >= 3
+  expect shapes(tab) == new_wood
   tab.click("Results")
   expect tab.texts(css(".results td"))[5..] == ["91", "No"]
 }
@@ -328,4 +327,39 @@ test "the scouts in a shrunken hollow still count, and Undo shows them where the
   expect colors_at_oak_scouts(tab) != before
   tab.press("u")
   expect colors_at_oak_scouts(tab) == before
+}
+
+// ## The dawn
+
+const opening_wood: List<Text> = [
+  "75 L, 10% open", "Carve", "40 L, 50% open", "Carve", "28 L, 5% open",
+]
+
+// What the first dawn brings to a wood that's untouched, by a test's random numbers.
+const new_wood: List<Text> = ["42 L, 11% open", "34 L, 9% open", "Carve", "Carve", "65 L, 36% open"]
+
+// It's for a world that's playing at 8×.
+fn await_dawn(tab: BrowserTab) {
+  await_close(tab)
+  expect becomes_true(6s, () => tab.count(css(".chosen")) == 0)
+}
+
+test "a change that an Undo leaves waiting comes at dawn, and later dawns keep that wood" {
+  set_time_limit(20m)
+  (tree, promise) = each(("oak", "carved"), ("oak", "reshaped"), ("birch", "filled in"))
+  tab = open_world()
+  match promise {
+    "carved" => fill_in(tab, tree)
+    "reshaped" => set_size(tab, tree, [63])
+    else => tab.click("Carve the {tree}")
+  }
+
+  tab.click("8×")
+  await_close(tab)
+  tab.press("u")
+  expect tab.texts(css(".{tree} .waiting")) == ["To be {promise} for the next swarm."]
+  for _ in 0..2 {
+    await_dawn(tab)
+    expect shapes(tab) == opening_wood and tab.count(css(".waiting")) == 0
+  }
 }
