@@ -105,8 +105,18 @@ pub fn World.call_swarm(edit self) {
   claim @debate.election.outcome == :open and @debate.election.honey == full_honey
   claim every scout in @debate.election.scouts { scout.inspected.is_empty() }
   claim @replay is none and @history.is_blank()
+  claim @keeps_promises_of(old self)
 
   @begin_day(@setup)
+}
+
+// If any placard said that a change was waiting, this swarm has the wood that the buttons showed,
+// and that wood is no longer wild.
+spec fn World.keeps_promises_of(self, before: World) -> Bool {
+  if every site: Site { before.waiting_change(site) is none } { return true }
+  not @is_wild and every site: Site {
+    @debate.election.hollows.get(site) == before.setup.hollows.get(site)
+  }
 }
 
 fn World.begin_day(edit self, take setup: Setup) {
@@ -137,6 +147,7 @@ pub fn World.step(edit self) {
 
   claim if @day.steps > 0 { @chronicle.continues(old @chronicle, @debate.election) }
   claim if @day.steps > 0 { identical(@replay, old @replay) } else { @replay is none }
+  claim if @day.steps == 0 { @keeps_promises_of(old self) }
   claim if not old @is_wild { identical(@setup, old @setup) and not @is_wild }
   claim if @day.steps > 0 {
     identical(@history, old @history) and identical(@setup, old @setup) and @is_wild == old @is_wild
@@ -270,6 +281,15 @@ pub type Change = carving(Hollow) | reshaping(Hollow) | filling_in
 // The wood on view is always the election's. This is what the viewer has done to a tree since the
 // close, which waits for the next swarm.
 pub fn World.waiting_change(self, site: Site) -> Change? {
+  spec shown = @debate.election.hollows.get(site)
+  spec coming = @setup.hollows.get(site)
+  claim match result {
+    none => coming == shown
+    some(:carving(next)) => coming == next and shown is none
+    some(:reshaping(next)) => coming == next and shown is not none and shown != next
+    some(:filling_in) => coming is none and shown is not none
+  }
+
   match (@debate.election.hollows.get(site), @setup.hollows.get(site)) {
     (none, some(next)) => :carving(next)
     (some(now), some(next)) if now != next => :reshaping(next)
