@@ -13,7 +13,7 @@ A homeless swarm hangs from an apple bough, with three minutes of honey. Its hun
 ## Undo
 
 - One change is a whole press on a trunk, a whole drag of a slider, one key's step of a slider, "Carve", "Fill it in", or a flip of "Head-butts". An action that ends with the hollows and rules as they began isn't a change, so the one before it can still be undone.
-- One Undo takes back one whole change, and leaves every earlier change in place. It never gives back honey or time, and it works while paused. A wood that was untouched before the change is untouched again, so the next dawn brings new hollows.
+- One Undo takes back one whole change, and leaves every earlier change in place. It never gives back honey or time, and it works while paused. A wood that was untouched before the change is untouched again, so the next dawn brings new hollows, unless the Undo leaves a change waiting for the next swarm.
 - However a hollow is reshaped during one pause, if it has its old shape when play goes on, the debate goes on just as after the pause alone. That holds whether it's put back by Undo, by the same drag or by hand. Nothing is promised once time has passed.
 - There's one step, and no redo. With nothing to take back, or while a trunk or a slider is held, the button is disabled and U does nothing. Otherwise its tip says what it would take back.
 - Each new swarm starts with nothing to undo, however it came. A trial keeps the hollows and rules that it began with.
@@ -55,12 +55,13 @@ These are proved of the world that plays the election out, in site/src/life.
 14. **One Undo takes back one whole change, and leaves every earlier change in place.** It puts one hollow or one rule back as it was before the last change. A whole drag is one change, or none if it ends where it began. If a new swarm comes in mid-drag, only the rest of the drag counts. There's nothing to undo just after an Undo, at the start of a new swarm, while a trunk or a slider is held, or if the change was to the chosen hollow. Otherwise the last change can always be undone.
 15. **Undo never gives back honey or time.** Nor does it change what a scout knows, backs or is busy with, except that undoing a new hollow makes her forget it. So it doesn't bring back lost backers.
 16. **Reshaping hollows and putting them back, with no time in between, never alters how or when the election ends.** It leaves the very same debate, down to where each scout is.
+17. **Whatever a placard promises the next swarm, a dawn or "New swarm" gives it.** If any change is waiting, that swarm gets the whole wood as the buttons show it, and it counts as a wood that the viewer has changed.
 
 These are proved of the trials, in site/src/life and site/src/page/marks.stet.
 
-17. **A trial records how each swarm would end if left alone,** with the hollows and rules that the trial began with. It counts them in the order that they started, up to 100, with none skipped or repeated. No two swarms of a visit's trials start from the same random seed.
-18. **One trial runs at a time, and one that has ended or been stopped never changes.** They're numbered from 1, and the latest four are kept.
-19. **Each finished swarm has exactly one mark,** in the row of its ending and with its own seconds, and a row has no other marks. "Chose a best hollow" counts just the swarms whose home had the highest worth, or tied for it. Of the swarms that found a home, at least half took no longer than the median, and at least half took no less.
+18. **A trial records how each swarm would end if left alone,** with the hollows and rules that the trial began with. It counts them in the order that they started, up to 100, with none skipped or repeated. No two swarms of a visit's trials start from the same random seed.
+19. **One trial runs at a time, and one that has ended or been stopped never changes.** They're numbered from 1, and the latest four are kept.
+20. **Each finished swarm has exactly one mark,** in the row of its ending and with its own seconds, and a row has no other marks. "Chose a best hollow" counts just the swarms whose home had the highest worth, or tied for it. Of the swarms that found a home, at least half took no longer than the median, and at least half took no less.
 
 The proofs leave these gaps:
 

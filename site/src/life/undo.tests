@@ -111,6 +111,19 @@ test "each new swarm starts with nothing to undo" {
   expect wood.undoable() is none and not wood.setup.hollows.has(:oak)
 }
 
+test "a new swarm gets the change that an Undo left waiting, and the dawn after keeps it" {
+  var wood = world_with([:oak, :pine])
+  wood.fill_in(:oak)
+  run_until(edit wood, :piping(:pine))
+  wood.undo()
+  expect wood.waiting_change(:oak) == :carving(snug)
+  wood.call_swarm()
+  expect wood.debate.election.hollows == world_with([:oak, :pine]).setup.hollows
+  run_until(edit wood, :debating)
+  run_until(edit wood, :arriving)
+  expect wood.debate.election.hollows == world_with([:oak, :pine]).setup.hollows
+}
+
 // ## Drags
 
 const roomy = Hollow { liters: 70, exposure: 10 }

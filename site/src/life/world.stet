@@ -107,7 +107,13 @@ pub fn World.call_swarm(edit self) {
   claim @replay is none and @history.is_blank()
   claim @keeps_promises_of(old self)
 
+  @is_wild = @stays_wild()
   @begin_day(@setup)
+}
+
+// A change that waits for the next swarm makes the wood the viewer's, even if it came of an Undo.
+fn World.stays_wild(self) -> Bool {
+  @is_wild and Site.all.all(site => @waiting_change(site) is none)
 }
 
 // If any placard said that a change was waiting, this swarm has the wood that the buttons showed,
@@ -165,6 +171,7 @@ pub fn World.step(edit self) {
   @chronicle.note(@debate, is_repeat: is_repeat(@replay))
   if @debate.election.outcome != :open { @day.steps_since_outcome += 1 }
   if @day.steps_since_outcome >= day.next_dawn_step {
+    @is_wild = @stays_wild()
     @begin_day(if @is_wild { Setup { ..@setup, hollows: wild_hollows(@seed) } } else { @setup })
   }
 }
