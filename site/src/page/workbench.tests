@@ -1,5 +1,9 @@
 // Undo, as the viewer sees it.
-import test_tabs { BrowserTab, TestColor, becomes_true, css, open_blank_tab, open_tab, wait }
+import test_tabs {
+  BoundingBox, BrowserTab, TestColor, becomes_true, css, open_blank_tab, open_tab, wait,
+}
+import ../life/stage
+import ../rules/hollow { Hollow, Site }
 import ../viewer { choose_experiment, open_world, point_at, run_trial, trial_texts }
 
 with test_tabs
@@ -362,4 +366,52 @@ test "a change that an Undo leaves waiting comes at dawn, and later dawns keep t
     await_dawn(tab)
     expect shapes(tab) == opening_wood and tab.count(css(".waiting")) == 0
   }
+}
+
+// ## The sliders' panel
+
+// The part of the window that this tree's hollow and its door would take up at their largest.
+fn hollow_box(tab: BrowserTab, site: Site) -> BoundingBox {
+  cavity = stage.cavity(site, Hollow { liters: 100, exposure: 100 })
+  (center, radii) = (cavity.center.to_f64(), cavity.radii.to_f64())
+  (left, top) = viewer.on_canvas(tab, F64(cavity.door.x), center.y - radii.y)
+  (right, bottom) = viewer.on_canvas(tab, center.x + radii.x, center.y + radii.y)
+  canvas = tab.bounding_box(css("canvas"))
+  BoundingBox { x: canvas.x + left, y: canvas.y + top, width: right - left, height: bottom - top }
+}
+
+fn expect_sliders_in_the_clear(tab: BrowserTab, site: Site, width: Int, height: Int) {
+  panel = tab.bounding_box(css(".floating-panel:has(.sliders)"))
+  expect 0 <= panel.x and panel.x + panel.width <= F64(width)
+  expect 0 <= panel.y and panel.y + panel.height <= F64(height)
+  expect not panel.overlaps(tab.bounding_box(css(".toolbar")))
+  expect not panel.overlaps(hollow_box(tab, site))
+}
+
+test "each tree's sliders are in the window, and clear of the toolbar and of its hollow" {
+  set_time_limit(5m)
+  (width, height) = each((1366, 768), (1280, 720), (1024, 768), (820, 1180), (390, 844))
+  tab = open_tab("/")
+  tab.resize(width, height)
+  for tree in ["birch", "cherry"] { tab.click("Carve the {tree}") }
+  for site in Site.all {
+    tab.click(css(".{site.name} .reshape"))
+    expect_sliders_in_the_clear(tab, site, width, height)
+    tab.press("escape")
+  }
+}
+
+test "one click on Undo works while the sliders are open" {
+  set_time_limit(5m)
+  tab = open_tab("/")
+  tab.resize(1366, 768)
+  tab.click("Pause")
+  tab.click("40 L, 50% open")
+  tab.type("Size", "49")
+  expect shapes(tab)[2] == "49 L, 50% open"
+  (undo, window) = (tab.bounding_box("Undo"), tab.bounding_box(css("main")))
+  tab.point_at(css("main"), undo.x + undo.width / 2 - window.x, undo.y + undo.height / 2 - window.y)
+  tab.pointer_down()
+  tab.pointer_up()
+  expect shapes(tab)[2] == "40 L, 50% open"
 }
