@@ -415,3 +415,31 @@ test "one click on Undo works while the sliders are open" {
   tab.pointer_up()
   expect shapes(tab)[2] == "40 L, 50% open"
 }
+
+// A waiting change moves the button down, and a small screen's page may be scrolled either way.
+test "the sliders keep clear in a window of any shape, before the close and after it" {
+  set_time_limit(20m)
+  is_closed = each(false, true)
+  tab = open_tab("/")
+  if is_closed { tab.type("Quorum", "2") }
+  for tree in ["birch", "cherry"] { tab.click("Carve the {tree}") }
+  if is_closed {
+    for tree in ["oak", "willow"] { set_size(tab, tree, [100]) }
+  }
+
+  expect tab.count(css(".waiting")) == if is_closed { 4 } else { 0 }
+  for width in [320, 600, 761, 1024, 1920] {
+    for height in [360, 441, 640, 1100] {
+      tab.resize(width, height)
+      scrolls: List<F64> = if width <= 760 or height <= 440 { [-2000, 2000] } else { [0] }
+      for site in Site.all.filter(tree => not is_closed or tree != :pine) {
+        for scroll in scrolls {
+          tab.scroll_by(css("html"), 0, scroll)
+          tab.click(css(".{site.name} .reshape"))
+          expect_sliders_in_the_clear(tab, site, width, height)
+          tab.press("escape")
+        }
+      }
+    }
+  }
+}
