@@ -77,6 +77,7 @@ The rest is only tested:
 - That no bee leaves with the cloud before takeoff, and that all of them go in at the chosen door.
 - That a click or the keyboard can follow a scout, that a second finger can't spoil a carving, and that a thumb can scroll to the toolbar.
 - That a press on a trunk or a slider holds it until it's let go, by mouse or by touch, and that Undo's button, key and tip follow the world. That a slip that's undone during the arrival leaves that election and the next dawn as they'd have been.
+- That a hollow's sliders open within the window, clear of the toolbar and of that hollow, at a sample of sizes from 320 by 360 to 1920 by 1100, and that one click on Undo works while they're open.
 - That the followed scout alone has a ring, which stays with her, and that her color shows in a crowd.
 - That the stage comes into view on a phone when the viewer calls a swarm, that the toolbar fits at widths of 360, 820 and 1366, and that an upright tablet's placards are in view, with print as large as a laptop's.
 - That the controls reach the world, and that the placards, gauges, chart and results print its figures, before the close and after it. That covers the worths, the backers that a full hollow lacks, and "Yes" or "No" for stepping in.
@@ -103,6 +104,7 @@ The rest is only tested:
 - Rims and gauges show the scouts inside, and stop at full. A full hollow's placard has the true number inside, and how many more backers it needs. If it's full at the close and isn't chosen, its rim and gauge turn gray, and its placard says that it lost. The winner's says how many it won with inside.
 - Two fingers on different controls make a change each, and Undo takes back the one that ended last. Two on the same hollow make one change. If a drag outlasts its swarm, only the rest of it can be undone.
 - On a phone, "Watch", an experiment and "New swarm" scroll to the stage, but a dawn doesn't. Toasts go low on the screen there, to keep off the stage.
+- A hollow's sliders stay within the window, and cover neither the toolbar nor that hollow. They open beside their button, or above it on a small screen, which scrolls to make room if it has to.
 - On an upright tablet, the placards stay under their trees and grow down into the meadow.
 - Results and Trials show everything without scrolling sideways, at any width from 360 up.
 - When an election ends, its hollows and tallies stay on view as they were at that moment. Later changes wait for the next swarm: the tree's placard says so, its button has the coming shape, and the trunk has that shape's outline. The chosen hollow can't be touched until then. Every swarm finds the hollows empty.

@@ -173,6 +173,7 @@ dialog:has(.trials) { width: 84rem; margin-top: 1rem; }
   .placard { background: rgb(255 244 220 / 0.08); align-content: start; }
   .placard.swarm { grid-template: none; }
   .placard.swarm header { flex-direction: row; justify-content: space-between; }
+  .reshape { scroll-margin-top: 13rem; }
   .chart { grid-area: auto; max-height: 13rem; }
   .toasts { --toasts-inset: auto 1rem 1rem auto; } /* Keep them off the stage, and off a trial's buttons. */
 }

@@ -7,11 +7,29 @@ import ../rules/hollow { Hollow, Site, ideal_liters, least_liters, most_liters }
 import ./hand
 import ./session
 
+// This is when style.css puts the placards below the picture.
+var is_small_screen = false
+
+task watch_screen {
+  loop {
+    @is_small_screen = Window.matches_media("(max-width: 760px), (max-height: 440px)")
+    await Window.wait_for(["resize"])
+  }
+}
+
+// The toolbar is below the buttons, so a panel goes no lower than its own. The hollow is just above
+// them except on a small screen, where there may be no room at either side.
+live placement = floating.Placement {
+  side: if @is_small_screen { :top } else { :left },
+  align: :end,
+}
+
 pub view Workbench(site: Site) {
   if session.current.setup.hollows.get(site) is some(shape) {
     <menus.Popover
+      id="reshape-{site.name}"
       class="reshape"
-      placement={floating.Placement { side: :left, align: :center }}
+      placement={@placement}
       popup_label="The {site.name}'s hollow"
       disabled={not session.current.can_carve(site)}
     >
@@ -28,7 +46,11 @@ pub view Workbench(site: Site) {
 }
 
 view Sliders(site: Site, shape: Hollow) {
-  <div class="sliders">
+  // Its button's scroll margin leaves room for it above.
+  <div
+    class="sliders"
+    on.mount={if @is_small_screen { Window.scroll_into_view("reshape-{site.name}") }}
+  >
     <label>
       "Size"
       <input
