@@ -443,3 +443,27 @@ test "the sliders keep clear in a window of any shape, before the close and afte
     }
   }
 }
+
+fn are_sliders_open(tab: BrowserTab) -> Bool { tab.count(css(".sliders")) > 0 }
+
+test "the pine's sliders close as it wins, and P still pauses" {
+  set_time_limit(20m)
+  tab = open_world()
+  tab.click("8×")
+  tab.click("40 L, 50% open")
+  expect are_sliders_open(tab)
+  await_close(tab)
+  expect not are_sliders_open(tab)
+  tab.press("p")
+  expect tab.is_visible("Play")
+}
+
+test "the oak's sliders stay open when the pine wins, and work for the next swarm" {
+  set_time_limit(20m)
+  tab = open_world()
+  tab.click("8×")
+  tab.click("75 L, 10% open")
+  await_close(tab)
+  tab.type("Size", "63")
+  expect tab.texts(css(".oak .waiting")) == ["To be reshaped for the next swarm."]
+}
