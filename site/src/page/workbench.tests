@@ -467,3 +467,46 @@ test "the oak's sliders stay open when the pine wins, and work for the next swar
   tab.type("Size", "63")
   expect tab.texts(css(".oak .waiting")) == ["To be reshaped for the next swarm."]
 }
+
+// A quorum of 7 lets the pine win within seconds.
+test "however an election closes, sliders that are still open work, and so do the keys" {
+  set_time_limit(20m)
+  (tree, way) = (each("pine", "willow"), each("mouse", "finger", "undo"))
+  tab = open_world(width: 1024, height: 600)
+  tab.type("Quorum", "7")
+  if way == "undo" {
+    tab.type("Quorum", "40")
+    expect becomes_true(20s, () => tab.texts(css(".pine .inside")) == ["7 of 40 inside"])
+  }
+
+  tab.click(css(".{tree} .reshape"))
+  (x, y) = along(tab, "Exposure", 0.3)
+  match way {
+    "mouse" => {
+      tab.point_at("Exposure", x, y)
+      tab.pointer_down()
+    }
+    "finger" => tab.finger_down("Exposure", x, y)
+    else => tab.press("u")
+  }
+
+  await_close(tab)
+  expect tab.texts(css(".chosen h2")) == ["Pine"] and are_sliders_open(tab) == (tree != "pine")
+  tab.press("p")
+  expect tab.is_visible("Play")
+  if way == "mouse" { tab.pointer_up() } else if way == "finger" { tab.finger_up() }
+  if are_sliders_open(tab) {
+    tab.type("Size", "63")
+    expect tab.texts(css(".{tree} .reshape"))[0].starts_with("63 L")
+    tab.press("escape")
+  }
+
+  // Nothing is left held, and the sliders come back only when they're asked for.
+  tab.press("n")
+  expect tab.count(css(".chosen")) == 0 and not are_sliders_open(tab)
+  before = shapes(tab)
+  set_size(tab, tree, [90])
+  expect shapes(tab) != before
+  tab.press("u")
+  expect shapes(tab) == before
+}
