@@ -77,7 +77,7 @@ The rest is only tested:
 - That no bee leaves with the cloud before takeoff, and that all of them go in at the chosen door.
 - That a click or the keyboard can follow a scout, that a second finger can't spoil a carving, and that a thumb can scroll to the toolbar.
 - That a press on a trunk or a slider holds it until it's let go, by mouse or by touch, and that Undo's button, key and tip follow the world. That a slip that's undone during the arrival leaves that election and the next dawn as they'd have been.
-- That a hollow's sliders open within the window, clear of the toolbar and of that hollow, at a sample of sizes from 320 by 360 to 1920 by 1100, and that one click on Undo works while they're open.
+- That a hollow's sliders open within the window, clear of the toolbar and of that hollow, at a sample of sizes from 320 by 360 to 1920 by 1100, and that one click on Undo works while they're open. That only the winner's close as it wins, and that the keys go on working.
 - That the followed scout alone has a ring, which stays with her, and that her color shows in a crowd.
 - That the stage comes into view on a phone when the viewer calls a swarm, that the toolbar fits at widths of 360, 820 and 1366, and that an upright tablet's placards are in view, with print as large as a laptop's.
 - That the controls reach the world, and that the placards, gauges, chart and results print its figures, before the close and after it. That covers the worths, the backers that a full hollow lacks, and "Yes" or "No" for stepping in.
@@ -107,7 +107,7 @@ The rest is only tested:
 - A hollow's sliders stay within the window, and cover neither the toolbar nor that hollow. They open beside their button, or above it on a small screen, which scrolls to make room if it has to.
 - On an upright tablet, the placards stay under their trees and grow down into the meadow.
 - Results and Trials show everything without scrolling sideways, at any width from 360 up.
-- When an election ends, its hollows and tallies stay on view as they were at that moment. Later changes wait for the next swarm: the tree's placard says so, its button has the coming shape, and the trunk has that shape's outline. The chosen hollow can't be touched until then. Every swarm finds the hollows empty.
+- When an election ends, its hollows and tallies stay on view as they were at that moment. Later changes wait for the next swarm: the tree's placard says so, its button has the coming shape, and the trunk has that shape's outline. The chosen hollow can't be touched until then, so its sliders close as it wins, even in mid-drag. Another tree's stay open. Every swarm finds the hollows empty.
 - A trial's marks pile up where they'd overlap, and tall piles are squeezed so that a trial fits a laptop's screen. A click or a tap in a row picks the nearest mark, and the list above has every swarm by number.
 - "Watch" leaves the pause and the speed as they were, as an experiment does. "New swarm" ends a replay, and calls a fresh swarm.
 - If the code that runs a trial can't be downloaded, the trial stops and the page says so.

@@ -173,16 +173,13 @@ test "the keyboard reaches every scout's diary in either direction, while there'
   expect tab.count(css(".diary")) == 0
 }
 
-test "sliders that were left open can't touch the hollow once it's chosen, and nor can the chisel" {
+test "once a hollow is chosen, its sliders are gone, and the chisel can't touch it" {
   set_time_limit(5m)
   tab = open_world()
   tab.click("8×")
   tab.click("40 L, 50% open")
   expect becomes_true(20s, () => tab.count(css(".pine.chosen")) == 1)
-  tab.type("Size", "10")
-  expect tab.value("Size") == "40"
-  tab.click("Fill it in")
-  tab.press("escape")
+  expect tab.count(css(".sliders")) == 0 and tab.is_disabled("40 L, 50% open")
   tab.click("Pause")
   point_at(tab, 105, 60)
   tab.pointer_down()

@@ -46,6 +46,12 @@ pub view Workbench(site: Site) {
 }
 
 view Sliders(site: Site, shape: Hollow) {
+  task close_when_chosen {
+    run while not session.current.can_carve(site)
+
+    menus.close_popover()
+  }
+
   // Its button's scroll margin leaves room for it above.
   <div
     class="sliders"
