@@ -510,3 +510,55 @@ test "however an election closes, sliders that are still open work, and so do th
   tab.press("u")
   expect shapes(tab) == before
 }
+
+// ## Holding on through the dawn
+
+// The opening debate is left alone until the pine has won.
+fn open_at_close() -> BrowserTab {
+  tab = open_world()
+  tab.click("8×")
+  await_close(tab)
+  tab
+}
+
+test "a trunk that's back where it began lets the dawn bring new hollows, which ends the press" {
+  set_time_limit(20m)
+  tab = open_at_close()
+  drag_trunk(tab, [(63, 55), (63, 59)])
+  expect shapes(tab)[0] == "63 L, 10% open"
+  point_at(tab, 63, 55)
+  await_dawn(tab)
+  expect shapes(tab) == new_wood
+  point_at(tab, 60, 50)
+  wait(500ms)
+  tab.pointer_up()
+  expect shapes(tab) == new_wood and tab.is_disabled("Undo")
+  await_dawn(tab)
+  expect shapes(tab) != new_wood
+}
+
+test "a slider that's back where it began lets the dawn bring new hollows" {
+  set_time_limit(20m)
+  tab = open_at_close()
+  tab.click("75 L, 10% open")
+  for k, liters in [75, 63, 75] {
+    (x, y) = along(tab, "Size", F64(liters - 10) / 90)
+    tab.point_at("Size", x, y)
+    if k == 0 { tab.pointer_down() }
+    expect shapes(tab)[0] == "{liters} L, 10% open"
+  }
+
+  await_dawn(tab)
+  tab.pointer_up()
+  expect shapes(tab) == new_wood and tab.is_disabled("Undo")
+}
+
+test "a trunk that's held out of shape through the dawn keeps the wood, and goes on carving" {
+  set_time_limit(20m)
+  tab = open_at_close()
+  drag_trunk(tab, [(63, 55), (63, 59)])
+  await_dawn(tab)
+  expect shapes(tab) == ["63 L, 10% open"] + opening_wood[1..]
+  point_at(tab, 63, 60)
+  expect shapes(tab)[0] == "60 L, 10% open"
+}
