@@ -56,12 +56,13 @@ These are proved of the world that plays the election out, in site/src/life.
 15. **Undo never gives back honey or time.** Nor does it change what a scout knows, backs or is busy with, except that undoing a new hollow makes her forget it. So it doesn't bring back lost backers.
 16. **Reshaping hollows and putting them back, with no time in between, never alters how or when the election ends.** It leaves the very same debate, down to where each scout is.
 17. **Whatever a placard promises the next swarm, a dawn or "New swarm" gives it.** If any change is waiting, that swarm gets the whole wood as the buttons show it, and it counts as a wood that the viewer has changed.
+18. **The hollows at dawn are new exactly when the wood is untouched and no change is waiting.** A whole change to a hollow touches the wood, unless it's undone. A drag that's still held when a swarm comes touches it only if the hollow isn't back where the drag began. A wood that a swarm has found touched stays so.
 
 These are proved of the trials, in site/src/life and site/src/page/marks.stet.
 
-18. **A trial records how each swarm would end if left alone,** with the hollows and rules that the trial began with. It counts them in the order that they started, up to 100, with none skipped or repeated. No two swarms of a visit's trials start from the same random seed.
-19. **One trial runs at a time, and one that has ended or been stopped never changes.** They're numbered from 1, and the latest four are kept.
-20. **Each finished swarm has exactly one mark,** in the row of its ending and with its own seconds, and a row has no other marks. "Chose a best hollow" counts just the swarms whose home had the highest worth, or tied for it. Of the swarms that found a home, at least half took no longer than the median, and at least half took no less.
+19. **A trial records how each swarm would end if left alone,** with the hollows and rules that the trial began with. It counts them in the order that they started, up to 100, with none skipped or repeated. No two swarms of a visit's trials start from the same random seed.
+20. **One trial runs at a time, and one that has ended or been stopped never changes.** They're numbered from 1, and the latest four are kept.
+21. **Each finished swarm has exactly one mark,** in the row of its ending and with its own seconds, and a row has no other marks. "Chose a best hollow" counts just the swarms whose home had the highest worth, or tied for it. Of the swarms that found a home, at least half took no longer than the median, and at least half took no less.
 
 The proofs leave these gaps:
 
@@ -78,6 +79,7 @@ The rest is only tested:
 - That a click or the keyboard can follow a scout, that a second finger can't spoil a carving, and that a thumb can scroll to the toolbar.
 - That a press on a trunk or a slider holds it until it's let go, by mouse or by touch, and that Undo's button, key and tip follow the world. That a slip that's undone during the arrival leaves that election and the next dawn as they'd have been.
 - That a hollow's sliders open within the window, clear of the toolbar and of that hollow, at a sample of sizes from 320 by 360 to 1920 by 1100, and that one click on Undo works while they're open. That only the winner's close as it wins, and that the keys go on working.
+- That a dawn with new hollows ends a press on a trunk, and that any other dawn lets it go on.
 - That the followed scout alone has a ring, which stays with her, and that her color shows in a crowd.
 - That the stage comes into view on a phone when the viewer calls a swarm, that the toolbar fits at widths of 360, 820 and 1366, and that an upright tablet's placards are in view, with print as large as a laptop's.
 - That the controls reach the world, and that the placards, gauges, chart and results print its figures, before the close and after it. That covers the worths, the backers that a full hollow lacks, and "Yes" or "No" for stepping in.
@@ -98,7 +100,7 @@ The rest is only tested:
 - The chart marks seconds and backers, and its scales grow to the next mark as they're needed. Each line ends in its tree's initial, and initials that would overlap are stacked, each with a dotted lead to its line. A tree that never had a backer has neither.
 - Only scouts vote. The workers catch the ripples' light, but take no side.
 - A reshaped hollow is still the same site, and its backers find out at their next visit. Walls that close in take the scouts inside along with them, and take them back if they open again within the same pause.
-- A press on a trunk carves, even if a scout is there. While one finger carves, the others are ignored.
+- A press on a trunk carves, even if a scout is there or it closes another tree's sliders. While one finger carves, the others are ignored.
 - Scouts in a hollow that's filled in stop counting at once, and fly out through the wood. The chart catches up at its next second.
 - A scout stops being inside as she makes up her mind.
 - Rims and gauges show the scouts inside, and stop at full. A full hollow's placard has the true number inside, and how many more backers it needs. If it's full at the close and isn't chosen, its rim and gauge turn gray, and its placard says that it lost. The winner's says how many it won with inside.
@@ -112,7 +114,7 @@ The rest is only tested:
 - "Watch" leaves the pause and the speed as they were, as an experiment does. "New swarm" ends a replay, and calls a fresh swarm.
 - If the code that runs a trial can't be downloaded, the trial stops and the page says so.
 - The viewer's work isn't kept. A reload starts afresh, without their hollows, rules, results or trials. An experiment replaces the wood and the rules, with no undo. Results has the latest 100 elections.
-- Every visit opens on the same debate. Until the viewer changes a hollow or picks an experiment, each dawn brings new hollows. A click or a drag that leaves a hollow as it was isn't a change, and one that's undone doesn't count.
+- Every visit opens on the same debate. Until the viewer changes a hollow or picks an experiment, each dawn brings new hollows. A click or a drag that leaves a hollow as it was isn't a change, and one that's undone doesn't count unless that leaves a change waiting. Nor does a drag that's back where it began at dawn, on a trunk or a slider. A dawn that brings new hollows ends a press on a trunk, but a slider that's still held goes on with the new hollow.
 
 ## The code
 

@@ -29,6 +29,13 @@ pub fn History.grab(edit self, pointer: Int, setting: Setting) {
   @grips[pointer] = setting
 }
 
+pub fn History.holds(self, setting: Setting) -> Bool { is_held(@grips, setting) }
+
+// Whether a drag that's under way has this setting anywhere but where it began.
+pub fn History.has_moved(self, setting: Setting, now: Setup) -> Bool {
+  @under_way.get(setting) is some(start) and not now.agrees_on(setting, start.setup)
+}
+
 // A setting is about to move. That's a whole change unless it's being held.
 pub fn History.note(edit self, take before: Checkpoint) {
   if not is_held(@grips, before.setting) {
@@ -39,11 +46,12 @@ pub fn History.note(edit self, take before: Checkpoint) {
 }
 
 // If that ends a drag, this gives where it began. It's a change unless it has come back there.
-pub fn History.release(edit self, pointer: Int, now: Setup) -> Checkpoint? {
+// Another change may have tamed the wood since, which an Undo of this one has to leave tame.
+pub fn History.release(edit self, pointer: Int, now: Setup, is_wild: Bool) -> Checkpoint? {
   setting = try @grips.swap_remove(pointer)
   if is_held(@grips, setting) { return none }
   start = try @under_way.swap_remove(setting)
-  if not now.agrees_on(setting, start.setup) { @last = start }
+  if not now.agrees_on(setting, start.setup) { @last = Checkpoint { ..start, is_wild } }
   start
 }
 

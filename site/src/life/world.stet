@@ -13,13 +13,15 @@ import ./unseen { Swarm }
 pub data Replay { trial: Int, number: Int, swarm: Swarm, is_what_if: Bool = false }
 
 // An open election follows each change to `setup`, and the next starts from it. The wood `is_wild`
-// until the viewer changes a hollow, and while it's wild it has new hollows each morning.
+// until the viewer finishes a change to a hollow, and `wild_dawns` counts the mornings that have
+// brought it new hollows.
 pub type World {
   pub readonly setup: Setup,
   pub readonly debate: Debate,
   pub readonly day: Day = Day {},
   pub readonly chronicle: Chronicle = Chronicle {},
   pub readonly replay: Replay? = none,
+  pub readonly wild_dawns: Size = 0,
   is_wild: Bool = true,
   history: History = History(),
   steps: Size = 0,
@@ -105,15 +107,26 @@ pub fn World.call_swarm(edit self) {
   claim @debate.election.outcome == :open and @debate.election.honey == full_honey
   claim every scout in @debate.election.scouts { scout.inspected.is_empty() }
   claim @replay is none and @history.is_blank()
-  claim @keeps_promises_of(old self)
+  claim @keeps_promises_of(old self) and @is_wild == (old self).stays_wild()
 
   @is_wild = @stays_wild()
   @begin_day(@setup)
 }
 
-// A change that waits for the next swarm makes the wood the viewer's, even if it came of an Undo.
+// The next swarm finds the wood tamed if a change waits for it, even one that came of an Undo, or
+// if a hollow is being held out of shape.
 fn World.stays_wild(self) -> Bool {
-  @is_wild and Site.all.all(site => @waiting_change(site) is none)
+  claim result
+    == (@is_wild and every site: Site {
+      @debate.election.hollows.get(site) == @setup.hollows.get(site)
+        and (@history.under_way.get(:hollow(site)) is not some(start)
+          or start.setup.hollows.get(site) == @setup.hollows.get(site))
+    })
+
+  @is_wild
+    and Site.all.all(
+      site => @waiting_change(site) is none and not @history.has_moved(:hollow(site), @setup)
+    )
 }
 
 // If any placard said that a change was waiting, this swarm has the wood that the buttons showed,
@@ -153,7 +166,18 @@ pub fn World.step(edit self) {
 
   claim if @day.steps > 0 { @chronicle.continues(old @chronicle, @debate.election) }
   claim if @day.steps > 0 { identical(@replay, old @replay) } else { @replay is none }
-  claim if @day.steps == 0 { @keeps_promises_of(old self) }
+
+  // A dawn brings new hollows exactly when the wood is untouched and no change is waiting.
+  claim if @day.steps == 0 and (old self).stays_wild() {
+    @setup.hollows == wild_hollows(old @seed) and @wild_dawns == old @wild_dawns + 1
+  } else {
+    identical(@setup, old @setup) and @wild_dawns == old @wild_dawns
+  }
+
+  claim if @day.steps == 0 {
+    @keeps_promises_of(old self) and @is_wild == (old self).stays_wild()
+  }
+
   claim if not old @is_wild { identical(@setup, old @setup) and not @is_wild }
   claim if @day.steps > 0 {
     identical(@history, old @history) and identical(@setup, old @setup) and @is_wild == old @is_wild
@@ -172,6 +196,7 @@ pub fn World.step(edit self) {
   if @debate.election.outcome != :open { @day.steps_since_outcome += 1 }
   if @day.steps_since_outcome >= day.next_dawn_step {
     @is_wild = @stays_wild()
+    if @is_wild { @wild_dawns += 1 }
     @begin_day(if @is_wild { Setup { ..@setup, hollows: wild_hollows(@seed) } } else { @setup })
   }
 }
@@ -254,6 +279,12 @@ spec fn World.remembers(self, setting: Setting, before: World) -> Bool {
   }
 }
 
+// Only a whole change to a hollow tames the wood, so a drag does nothing to it until it's let go.
+spec fn World.tames(self, site: Site, before: World) -> Bool {
+  is_held = before.history.grips.any((_, held) => held == :hollow(site))
+  @is_wild == (before.is_wild and (is_held or @setup.agrees_on(:hollow(site), before.setup)))
+}
+
 // This comes before the change itself, which may close the election.
 fn World.step_in(edit self) {
   if @phase() == :debating { @chronicle.is_steered = true }
@@ -307,6 +338,7 @@ pub fn World.waiting_change(self, site: Site) -> Change? {
 
 pub fn World.carve(edit self, site: Site, hollow: Hollow) {
   claim @offers(site, hollow, old self) and @remembers(:hollow(site), old self)
+  claim @tames(site, old self)
   claim identical(@setup, Setup { ..old @setup, hollows: @setup.hollows })
   claim @keeps_swarm_of(old self)
     and identical(@debate.election.scouts, old @debate.election.scouts)
@@ -314,13 +346,14 @@ pub fn World.carve(edit self, site: Site, hollow: Hollow) {
   if not @can_carve(site) or @setup.hollows.get(site) == hollow { return }
   @step_in()
   @history.note(@checkpoint(:hollow(site)))
-  @is_wild = false
+  if not @history.holds(:hollow(site)) { @is_wild = false }
   @setup.hollows[site] = hollow
   @debate.carve(site, hollow)
 }
 
 pub fn World.fill_in(edit self, site: Site) {
   claim @offers(site, none, old self) and @remembers(:hollow(site), old self)
+  claim @tames(site, old self)
   claim identical(@setup, Setup { ..old @setup, hollows: @setup.hollows })
   claim @keeps_swarm_of(old self)
   claim if old @debate.election.outcome == :open {
@@ -332,13 +365,14 @@ pub fn World.fill_in(edit self, site: Site) {
   if not @can_carve(site) or not @setup.hollows.has(site) { return }
   @step_in()
   @history.note(@checkpoint(:hollow(site)))
-  @is_wild = false
+  if not @history.holds(:hollow(site)) { @is_wild = false }
   _ = @setup.hollows.swap_remove(site)
   @debate.election.fill_in(site)
 }
 
 pub fn World.set_quorum(edit self, quorum: Quorum) {
   claim identical(@setup, Setup { ..old @setup, quorum }) and @remembers(:quorum, old self)
+  claim @is_wild == old @is_wild
   claim @keeps_swarm_of(old self)
     and identical(@debate.election.scouts, old @debate.election.scouts)
 
@@ -354,7 +388,7 @@ pub fn World.set_quorum(edit self, quorum: Quorum) {
 
 pub fn World.allow_butting(edit self, allows: Bool) {
   claim identical(@setup, Setup { ..old @setup, allows_butting: allows })
-  claim @remembers(:butting, old self)
+  claim @remembers(:butting, old self) and @is_wild == old @is_wild
   claim @keeps_swarm_of(old self) and identical(@debate.election, old @debate.election)
 
   if allows != @setup.allows_butting {
@@ -378,6 +412,7 @@ pub fn World.grab(edit self, pointer: Int, setting: Setting) {
   claim if not (old @history.grips).has(pointer) {
     identical(@history.last, old @history.last)
       and identical(@history.under_way, old @history.under_way)
+      and @is_wild == old @is_wild
       and every other, held in old @history.grips { @history.grips.get(other) == held }
   }
 
@@ -403,12 +438,18 @@ pub fn World.release(edit self, pointer: Int) {
       and not @history.grips.any((_, held) => held == setting)
       and old @history.under_way.get(setting) is some(start)
       and not @setup.agrees_on(setting, start.setup) {
-    identical(@history.last, some(start))
+    identical(@history.last, some(Checkpoint { ..start, is_wild: old @is_wild }))
+      and @is_wild == (old @is_wild and setting is not :hollow(_))
   } else {
-    identical(@history.last, old @history.last)
+    identical(@history.last, old @history.last) and @is_wild == old @is_wild
   }
 
-  if @history.release(pointer, @setup) is some(start) { @restore_wood(start) }
+  start = @history.release(pointer, @setup, @is_wild) else return
+  if start.setting is :hollow(_) and not @setup.agrees_on(start.setting, start.setup) {
+    @is_wild = false
+  }
+
+  @restore_order(start)
 }
 
 // What an Undo would go back to. Not even that can touch the chosen home.
@@ -445,11 +486,17 @@ pub fn World.undo(edit self) {
       }
   }
 
-  // A wood that's back as it was is as wild as it was.
+  // The wood is as wild as it was, and if it's back as it was, it has the same order.
+  claim if old @undoable() is some(before) and before.setting is :hollow(_) {
+    @is_wild == before.is_wild
+  } else {
+    @is_wild == old @is_wild
+  }
+
   claim if old @undoable() is some(before)
       and before.setting is :hollow(_)
       and @setup.hollows == before.setup.hollows {
-    identical(@setup.hollows, before.setup.hollows) and @is_wild == before.is_wild
+    identical(@setup.hollows, before.setup.hollows)
   }
 
   before = copy (@undoable() else return)
@@ -462,7 +509,8 @@ pub fn World.undo(edit self) {
         @fill_in(site)
       }
 
-      @restore_wood(before)
+      @is_wild = before.is_wild
+      @restore_order(before)
     }
     :quorum => @set_quorum(before.setup.quorum)
     :butting => @allow_butting(before.setup.allows_butting)
@@ -471,9 +519,9 @@ pub fn World.undo(edit self) {
   @history.forget()
 }
 
-// A wood that's back as it was is as wild as it was, and lists its hollows in the same order.
-fn World.restore_wood(edit self, before: Checkpoint) {
-  claim identical(self, World { ..old self, setup: @setup, debate: @debate, is_wild: @is_wild })
+// A wood that's back as it was lists its hollows in the same order.
+fn World.restore_order(edit self, before: Checkpoint) {
+  claim identical(self, World { ..old self, setup: @setup, debate: @debate })
   claim identical(@setup, Setup { ..old @setup, hollows: @setup.hollows })
   claim @setup.hollows == old @setup.hollows
 
@@ -481,6 +529,6 @@ fn World.restore_wood(edit self, before: Checkpoint) {
   proved require @debate.election.outcome != :open or not is_repeat(@replay)
 
   if before.setting is not :hollow(_) or @setup.hollows != before.setup.hollows { return }
-  (@setup.hollows, @is_wild) = (before.setup.hollows, before.is_wild)
+  @setup.hollows = before.setup.hollows
   @debate.election.reorder(@setup.hollows)
 }

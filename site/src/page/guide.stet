@@ -28,7 +28,7 @@ pub view Guide() {
     <dd>"How good a home a hollow is, out of 100, by its size and its shelter."</dd>
     <dt>"Carve"</dt>
     <dd>
-      "Hold a trunk to hollow it out. Drag left or right to open or narrow its door, and up or down to change its size."
+      "Hold a trunk to hollow it out. Drag left or right to open or narrow its door, and up or down to change its size. The button under each tree has sliders, which close if that hollow wins."
     </dd>
     <dt>"Undo"</dt>
     <dd>
@@ -37,6 +37,10 @@ pub view Guide() {
     <dt>"Pause"</dt>
     <dd>
       "Reshape a hollow as you like during one pause. If it has its old shape when you play on, the debate goes on just as it would have, though you have still stepped in."
+    </dd>
+    <dt>"Dawn"</dt>
+    <dd>
+      "Each dawn brings new hollows, until you change one or pick an experiment. A change that you undo, or drag back to where it began, doesn't count. But if a placard says that a change is waiting, the next swarm gets the wood that the buttons show, and later dawns keep it. New hollows end a press on a trunk."
     </dd>
     <dt>"Look closer"</dt>
     <dd>

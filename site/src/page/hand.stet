@@ -14,6 +14,7 @@ const click_reach: F32 = 3
 var pointing_at: Vec2? = none
 var tool: Chisel? = none
 var carving_pointer = 0
+var wild_dawns_at_press = 0
 pub var followed: ScoutId? = none
 
 pub live hovered = chisel.site_at(@pointing_at else Vec2.zero())
@@ -65,7 +66,7 @@ pub fn press(event: PointerEvent) {
   @pointing_at = at
   if chisel.site_at(at) is some(site) and session.current.can_carve(site) {
     @tool = Chisel(site, session.current.setup.hollows.get(site), at)
-    @carving_pointer = event.id
+    (@carving_pointer, @wild_dawns_at_press) = (event.id, session.current.wild_dawns)
     grab(event, :hollow(site))
   } else {
     @followed = scout_shown_at(at)
@@ -107,7 +108,11 @@ pub fn listen_for_releases() {
 
 fn cut() {
   held = @tool else return
-  if session.current.can_carve(held.site) {
+  if session.current.wild_dawns != @wild_dawns_at_press {
+    // The hollow that it began on is gone, so the press is over.
+    @tool = none
+    session.release(@carving_pointer)
+  } else if session.current.can_carve(held.site) {
     session.carve(held.site, held.hollow())
   } else {
     @tool = none

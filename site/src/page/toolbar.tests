@@ -159,11 +159,13 @@ test "every tip is on something that can take the focus, or around something tha
   expect tab.count(css("[data-tip]:not(button):not(input):not(:has([data-tip]))")) == 0
 }
 
-test "the guide explains Undo, trials and replays" {
+test "the guide explains Undo, the pause, the dawn, trials and replays" {
   tab = open_tab("/")
   tab.click("Guide")
   topics = tab.texts(css(".guide dt"))
-  expect ["Undo", "Trials", "Marks", "Replay", "What if?"].all(topic => topics.has(topic))
+  expect ["Undo", "Pause", "Dawn", "Trials", "Marks", "Replay", "What if?"].all(
+    topic => topics.has(topic)
+  )
 }
 
 test "the guide opens at its top on a screen that's too short for it" {
