@@ -80,7 +80,7 @@ pub fn Debate.carve(edit self, site: Site, hollow: Hollow) {
   before = @before_carving.take() else Snapshot { hollows: @election.hollows, bodies: @bodies }
   @election.carve(site, hollow)
   spec start = self
-  spec b = before
+  spec kept = before
   for id in 0..scout_count {
     invariant identical(self, Debate { ..start, bodies: @bodies })
     invariant every other in 0..scout_count {
@@ -98,28 +98,8 @@ pub fn Debate.carve(edit self, site: Site, hollow: Hollow) {
 
   if @election.hollows != before.hollows { @before_carving = before }
   prove every paused: Debate {
-    if (old self).is_reshaped_from(paused) { @election.is_carved_from(paused.election) }
-  }
-
-  prove every paused: Debate {
     if (old self).is_reshaped_from(paused) {
-      b.hollows == paused.election.hollows and identical(b.bodies, paused.bodies)
-    }
-  }
-
-  prove every paused: Debate {
-    if b.hollows == paused.election.hollows {
-      (@election.hollows == b.hollows) == (@election.hollows == paused.election.hollows)
-    }
-  }
-
-  prove every paused: Debate {
-    if (old self).is_reshaped_from(paused) {
-      every id in 0..scout_count {
-        (@election.scouts[id].task is :inspecting(tree)
-            and @election.hollows.get(tree) != paused.election.hollows.get(tree))
-          or identical(@bodies[id], paused.bodies[id])
-      }
+      kept.hollows == paused.election.hollows and identical(kept.bodies, paused.bodies)
     }
   }
 }
@@ -354,7 +334,4 @@ pub proof fn same_hollows_same_debate(debate: Debate, paused: Debate) {
   claim identical(debate, paused)
 
   maps_go_by_entries()
-  prove identical(debate.election.hollows.entry_list(), paused.election.hollows.entry_list())
-  prove identical(debate.election, paused.election)
-  prove identical(debate.bodies, paused.bodies)
 }

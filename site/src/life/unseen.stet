@@ -47,16 +47,14 @@ pub proof fn reshaping_leaves_no_trace(debate: Debate, shapes: [(Site, Hollow)])
     identical(resumed, paused) and ending_if_left_alone(resumed) == ending_if_left_alone(paused)
   }
 
-  maps_go_by_entries()
   paused = after_step(debate) else return
   resumed = after_reshaping(paused, shapes) else return
   if debate.election.outcome == :open and resumed.election.hollows == paused.election.hollows {
-    prove paused.is_reshaped_from(paused)
-    prove resumed.is_reshaped_from(paused)
     same_hollows_same_debate(resumed, paused)
   }
 }
 
+// Like after_step, it's only for the proofs.
 fn after_reshaping(debate: Debate, shapes: [(Site, Hollow)]) -> Debate? {
   claim if result is some(next) and debate.is_reshaped_from(debate) {
     next.is_reshaped_from(debate)
