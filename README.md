@@ -56,7 +56,7 @@ These are proved of the world that plays the election out, in site/src/life.
 15. **Undo never gives back honey or time.** Nor does it change what a scout knows, backs or is busy with, except that undoing a new hollow makes her forget it. So it doesn't bring back lost backers.
 16. **Reshaping hollows and putting them back, with no time in between, never alters how or when the election ends.** It leaves the very same debate, down to where each scout is.
 17. **Whatever a placard promises the next swarm, a dawn or "New swarm" gives it.** If any change is waiting, that swarm gets the whole wood as the buttons show it, and it counts as a wood that the viewer has changed.
-18. **The hollows at dawn are new exactly when the wood is untouched and no change is waiting.** A whole change to a hollow touches the wood, unless it's undone. A drag that's still held when a swarm comes touches it only if the hollow isn't back where the drag began. A wood that a swarm has found touched stays so.
+18. **The hollows at dawn are new exactly when the wood is untouched and no change is waiting.** A whole change to a hollow touches the wood, unless it's undone, and so does an experiment or a replay. A drag that's still held when a swarm comes touches it only if the hollow isn't back where the drag began. A wood that a swarm has found touched stays so.
 
 These are proved of the trials, in site/src/life and site/src/page/marks.stet.
 

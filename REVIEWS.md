@@ -77,3 +77,7 @@ This prints the oak's placard after the Undo, and then after the dawn, when it h
 1. **Should a click that closes a hollow's sliders also carve?** With the oak's sliders open, a click on the cherry's trunk closes them and hollows out the cherry. README.md says that a press on a trunk carves, but that click also takes the one step of Undo from the slider's change.
 2. **Should the winner's sliders close when it wins?** If they're open at that moment they stay open and look usable, but they and "Fill it in" do nothing, and nothing says why.
 3. **Should the placards' print be larger on a sideways tablet or in a short window?** It's 13 pixels at 1366 by 768, but 10.6 at 1024 by 768, 7.6 at 1024 by 500 and 6.6 at 800 by 450. A phone gets 14.
+
+## Since those reviews
+
+Both bugs are fixed. The sliders now keep clear of Undo, and the winner's close as it wins. The owner has settled the other questions, and those things stay as they were.

@@ -294,7 +294,7 @@ fn World.step_in(edit self) {
 pub fn World.start_over(edit self, take setup: Setup) {
   claim identical(@setup, setup) and @debate.election.outcome == :open
   claim identical(@chronicle.results, old @chronicle.results) and @replay is none
-  claim @history.is_blank()
+  claim @history.is_blank() and not @is_wild
 
   @is_wild = false
   @begin_day(setup)
